@@ -1,0 +1,26 @@
+# Notes
+
+## Open questions
+1. **Is the group the largest that fits, even if a smaller one doesn't?** A slow machine late in the
+   order lengthens the cycle, which can make room for machines that didn't fit before it. SPEC.md
+   says "largest", so the package takes that group, though its fast machines may then wait a long
+   time. The other reading is to stop at the first machine that doesn't fit.
+2. **How long is the walk from the group's last machine back to its first?** The lookup only gives
+   the walk to the next machine, so the last machine's walk stands in for it, as it does in the
+   textbook formula. That suits a ring or a U. In a straight line the real walk back is longer, and
+   the group may be too large.
+3. **Does the tender of a single machine walk?** Here it doesn't, since it has nowhere to go. So one
+   machine can always be served, however far away the next one is.
+
+## Rules that always hold
+1. No machine's wait is negative: the tender never reaches a machine that's still running.
+2. The tender's work and walking fit within the cycle, and the rest of the cycle is its idle time.
+3. The cycle is no longer than it has to be: the group's slowest machine never waits.
+4. The group is the largest that the tender keeps up with. Adding the next machine would lengthen
+   the cycle and make every machine wait.
+5. The answer is exact, for the times that the lookup gave. Nothing is rounded or wraps around.
+6. A lookup can read the routing data, but can't change it.
+
+## Other rules
+- Each entry in the list is a machine of its own, so a name that's listed twice is two machines with
+  the same times, and not two visits to one.

@@ -1,0 +1,3 @@
+# tending
+
+A Stet package that works out how many machines one robot or operator can tend.
