@@ -1,3 +1,66 @@
 // Works out how many machines one robot or operator, the tender, can serve.
+//
+// The tender goes round a group of machines in order. At each one it unloads the finished part,
+// loads the next and walks on, while the machine runs unattended.
 
 pub module
+
+// A length of time, in tenths of a second.
+pub type Tenths = Int where it >= 0
+
+// One machine's times.
+pub data Times {
+  load: Tenths,
+  unload: Tenths,
+  run: Tenths,   // Unattended.
+  walk: Tenths,  // To the next machine, or back to the first if this one ends the group.
+}
+
+// One round of a group of machines, which repeats.
+pub type Cycle {
+  pub readonly time: Tenths,
+  // How long each machine stands finished before its service starts, in walking order.
+  pub readonly waits: List<Tenths>,
+  // How long the tender neither works nor walks.
+  pub readonly idle: Tenths,
+}
+
+Cycle is Equal
+
+// The group is this many machines from the start of the walking order.
+pub fn Cycle.machine_count(self) -> Size { @waits.size }
+
+// The cycle's time is more than an Int can hold.
+pub data CycleTooLong {}
+
+CycleTooLong is Shown {
+  fn text(self) -> Text { "the cycle is too long to count in tenths of a second" }
+}
+
+// The time from one service of a machine to the next, if it never waits.
+fn Times.own_cycle(self) -> i128 { i128(@unload) + @load + @run }
+
+// What a group of machines asks of its tender. The sums are wide enough for any list of any times.
+type Group { size: Size = 0, service: i128 = 0, walking: i128 = 0, slowest: i128 = 0 }
+
+fn Group.add(edit self, machine: Times) {
+  @size += 1
+  @service += i128(machine.unload) + machine.load
+  @walking += machine.walk
+  @slowest = max(@slowest, machine.own_cycle())
+}
+
+// The tender's work and walking in one round. With only one machine, it has nowhere to walk to.
+fn Group.busy(self) -> i128 {
+  if @size > 1 { @service + @walking } else { @service }
+}
+
+// Returns the shortest cycle in which the tender can serve all of these machines.
+fn cycle_of(machines: [Times]) -> Cycle fails CycleTooLong {
+  var group = Group {}
+  for machine in machines { group.add(machine) }
+
+  time = Int.of(max(group.slowest, group.busy())) else fail CycleTooLong {}
+  waits = machines.map(machine => Tenths(Int(time - machine.own_cycle())))
+  Cycle { time, waits, idle: Int(time - group.busy()) }
+}
