@@ -55,12 +55,24 @@ fn Group.busy(self) -> i128 {
   if @size > 1 { @service + @walking } else { @service }
 }
 
-// Returns the shortest cycle in which the tender can serve all of these machines.
-fn cycle_of(machines: [Times]) -> Cycle fails CycleTooLong {
-  var group = Group {}
-  for machine in machines { group.add(machine) }
+// Whether the tender gets round in the time that the slowest machine takes.
+fn Group.fits(self) -> Bool { @busy() <= @slowest }
 
-  time = Int.of(max(group.slowest, group.busy())) else fail CycleTooLong {}
-  waits = machines.map(machine => Tenths(Int(time - machine.own_cycle())))
+// A group that doesn't fit may fit again once a slower machine joins, so this tries every size.
+fn largest_group(machines: [Times]) -> Group {
+  var group = Group {}, largest = Group {}
+  for machine in machines {
+    group.add(machine)
+    if group.fits() { largest = group }
+  }
+
+  largest
+}
+
+// Returns the cycle of the largest group, from the first machine on, that the tender keeps up with.
+fn largest_cycle(machines: [Times]) -> Cycle fails CycleTooLong {
+  group = largest_group(machines)
+  time = Int.of(group.slowest) else fail CycleTooLong {}
+  waits = machines[..group.size].map(machine => Tenths(Int(time - machine.own_cycle())))
   Cycle { time, waits, idle: Int(time - group.busy()) }
 }
