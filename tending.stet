@@ -37,6 +37,15 @@ CycleTooLong is Shown {
   fn text(self) -> Text { "the cycle is too long to count in tenths of a second" }
 }
 
+// Returns the cycle of the largest group, from the first machine on, that one tender can serve.
+//
+// The machines are in walking order, and can be names, numbers or records of your own. The lookup
+// is asked about each of them once, in that order. If it fails, this fails in the same way.
+pub fn plan<Machine, E>(machines: [Machine], lookup: readonly fn(Machine) -> Times fails E) -> Cycle
+    fails E | CycleTooLong {
+  largest_cycle(machines.map(lookup))
+}
+
 // The time from one service of a machine to the next, if it never waits.
 fn Times.own_cycle(self) -> i128 { i128(@unload) + @load + @run }
 

@@ -1,0 +1,47 @@
+// Lookups of the kinds that a planning tool would pass, through the package's public names alone.
+import tending { Times }
+
+const lathe = Times { load: 60, unload: 40, run: 500, walk: 20 }
+const drill = Times { load: 30, unload: 20, run: 250, walk: 35 }
+
+data NoRouting { machine: Text }
+
+fn plan_by_name(names: [Str]) -> tending.Cycle {
+  routing = Map<Text, Times>.of_pairs([("lathe", lathe), ("drill", drill)])
+  tending.plan(names, name => routing.get(name) else fail NoRouting { machine: name })
+}
+
+test "a lookup can read a table of the caller's" {
+  cycle = plan_by_name(["drill", "lathe"])
+  expect cycle.machine_count() == 2
+  expect cycle.time == 600 and cycle.waits == [300, 0] and cycle.idle == 395
+}
+
+test "a name that's listed twice is two machines" {
+  expect plan_by_name(["lathe", "lathe"]).waits == [0, 0]
+}
+
+test "the lookup's first failure is passed on" {
+  expect plan_by_name(["lathe", "saw", "mill"]) fails NoRouting { machine: "saw" }
+}
+
+test "a machine with no routing isn't ignored, even behind a full group" {
+  names: List<Str> = ["drill", "drill", "drill", "drill", "saw"]
+  expect plan_by_name(names) fails NoRouting { machine: "saw" }
+}
+
+port Routing {
+  times(machine: Int) readonly -> Times
+}
+
+type OnlyLathes {}
+
+OnlyLathes is Routing {
+  fn times(self, _machine: Int) -> Times { lathe }
+}
+
+test "each machine is looked up once, in walking order" with Routing = OnlyLathes {} {
+  machines = [7, 3, 9, 1, 8, 2, 5]
+  expect tending.plan(machines, machine => Routing.times(machine)).machine_count() == 5
+  expect Routing.times.calls.map(call => call.args.machine) == machines
+}
