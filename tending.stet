@@ -5,6 +5,8 @@
 
 pub module
 
+must not panic
+
 // A length of time, in tenths of a second.
 pub type Tenths = Int where it >= 0
 
@@ -43,6 +45,13 @@ CycleTooLong is Shown {
 // is asked about each of them once, in that order. If it fails, this fails in the same way.
 pub fn plan<Machine, E>(machines: [Machine], lookup: readonly fn(Machine) -> Times fails E) -> Cycle
     fails E | CycleTooLong {
+  claim if succeeds { is_cycle_of(result, machines.map(lookup)) }
+  claim if succeeds {
+    is_largest_group(result.machine_count(), machines.map(lookup))
+  }
+
+  claim if fails CycleTooLong(_) { is_too_long(machines.map(lookup)) }
+
   largest_cycle(machines.map(lookup))
 }
 
@@ -69,8 +78,16 @@ fn Group.fits(self) -> Bool { @busy() <= @slowest }
 
 // A group that doesn't fit may fit again once a slower machine joins, so this tries every size.
 fn largest_group(machines: [Times]) -> Group {
+  claim is_largest_group(result.size, machines)
+  claim sums_up(result, machines[..result.size])
+
   var group = Group {}, largest = Group {}
-  for machine in machines {
+  for at, machine in machines {
+    invariant sums_up(group, machines[..at])
+    invariant largest.size <= at and sums_up(largest, machines[..largest.size])
+    invariant keeps_up(machines[..largest.size])
+    invariant every size in largest.size + 1..=at { not keeps_up(machines[..size]) }
+
     group.add(machine)
     if group.fits() { largest = group }
   }
@@ -80,8 +97,71 @@ fn largest_group(machines: [Times]) -> Group {
 
 // Returns the cycle of the largest group, from the first machine on, that the tender keeps up with.
 fn largest_cycle(machines: [Times]) -> Cycle fails CycleTooLong {
+  claim if succeeds { is_cycle_of(result, machines) }
+  claim if succeeds { is_largest_group(result.machine_count(), machines) }
+  claim if fails { is_too_long(machines) }
+
+  claim never panics
+  claim terminates
+
   group = largest_group(machines)
   time = Int.of(group.slowest) else fail CycleTooLong {}
   waits = machines[..group.size].map(machine => Tenths(Int(time - machine.own_cycle())))
   Cycle { time, waits, idle: Int(time - group.busy()) }
+}
+
+// The claims above are written in terms of these definitions, which call none of the code.
+
+// The time from the start of a machine's service until it has finished running.
+pub spec fn turnaround(machine: Times) -> Int { machine.unload + machine.load + machine.run }
+
+// The tender's work and walking in one round of a group.
+pub spec fn workload(group: [Times]) -> Int {
+  work = group.sum(machine => machine.unload + machine.load)
+  if group.size > 1 { work + group.sum(machine => machine.walk) } else { work }
+}
+
+// Whether some machine, and not the tender, sets the pace.
+pub spec fn keeps_up(group: [Times]) -> Bool {
+  group.size == 0 or any machine in group { workload(group) <= turnaround(machine) }
+}
+
+// The tender keeps up with this many machines, and with no larger number of them.
+pub spec fn is_largest_group(size: Int, machines: [Times]) -> Bool {
+  0 <= size <= machines.size
+    and keeps_up(machines[..size])
+    and every larger in size + 1..=machines.size { not keeps_up(machines[..larger]) }
+}
+
+// The cycle accounts for all of the tender's time and each machine's, and can't be any shorter.
+pub spec fn is_cycle_of(cycle: Cycle, machines: [Times]) -> Bool {
+  cycle.waits.size <= machines.size
+    and workload(machines[..cycle.waits.size]) + cycle.idle == cycle.time
+    and (every at, wait in cycle.waits { turnaround(machines[at]) + wait == cycle.time })
+    and if cycle.waits.size == 0 {
+      cycle.time == 0
+    } else {
+      any wait in cycle.waits { wait == 0 }
+    }
+}
+
+// The largest group has a machine whose turnaround is more than an Int can hold.
+pub spec fn is_too_long(machines: [Times]) -> Bool {
+  any size in 0..=machines.size {
+    is_largest_group(size, machines)
+      and any machine in machines[..size] { turnaround(machine) > Int.max_value() }
+  }
+}
+
+// The group's totals are those of these machines.
+spec fn sums_up(group: Group, machines: [Times]) -> Bool {
+  group.size == machines.size
+    and group.service == machines.sum(machine => machine.unload + machine.load)
+    and group.walking == machines.sum(machine => machine.walk)
+    and (every machine in machines { turnaround(machine) <= group.slowest })
+    and if machines.size == 0 {
+      group.slowest == 0
+    } else {
+      any machine in machines { turnaround(machine) == group.slowest }
+    }
 }
