@@ -1,0 +1,72 @@
+// The harms that a plan must never do, worded from the shop floor and not by the package's own
+// definitions. This file is only here for its proofs, and the package's users can't import it.
+import ./tending { Cycle, Times }
+
+// How long the tender takes to serve these machines and to walk on from each.
+spec fn time_to_pass(machines: [Times]) -> Int {
+  machines.sum(machine => machine.unload + machine.load) + machines.sum(machine => machine.walk)
+}
+
+// When the tender reaches a machine, if it starts a round every `time` tenths.
+spec fn arrival(machines: [Times], time: Int, round: Int, at: Int) -> Int {
+  round * time + time_to_pass(machines[..at])
+}
+
+// When a machine finishes the run that the tender started in this round.
+spec fn finish(machines: [Times], time: Int, round: Int, at: Int) -> Int {
+  arrival(machines, time, round, at) + machines[at].unload + machines[at].load + machines[at].run
+}
+
+// Whether rounds can start this far apart. The tender has to be back in time for the next one,
+// and mustn't meet a running machine in it.
+spec fn is_workable(machines: [Times], size: Int, time: Int) -> Bool {
+  (size <= 1 or time_to_pass(machines[..size]) <= time) and every at in 0..size {
+    finish(machines, time, 0, at) <= arrival(machines, time, 1, at)
+  }
+}
+
+// Whether every machine would have finished some time before the tender came back to it.
+spec fn all_stand_idle(machines: [Times], size: Int, time: Int) -> Bool {
+  every at in 0..size {
+    finish(machines, time, 0, at) < arrival(machines, time, 1, at)
+  }
+}
+
+// The claims hold for any round, and for any other time that someone might propose for a cycle.
+pub fn plan_does_no_harm(machines: [Times], round: Size, other_time: Int) -> Cycle {
+  // A cell gets a plan unless its times are absurd, and the plan tends something.
+  claim if machines.all(times => times.load + times.unload + times.run <= Int.max_value()) {
+    succeeds
+  }
+
+  claim if succeeds and machines.size > 0 { result.waits.size > 0 }
+
+  // A machine has finished when the tender comes back, and has stood for the wait that's reported.
+  claim if succeeds {
+    every at, wait in result.waits {
+      back = arrival(machines, result.time, round + 1, at)
+      wait >= 0 and finish(machines, result.time, round, at) + wait == back
+    }
+  }
+
+  // The tender can keep to the cycle, and couldn't keep to a shorter one.
+  claim if succeeds { is_workable(machines, result.waits.size, result.time) }
+  claim if succeeds and 0 <= other_time < result.time {
+    not is_workable(machines, result.waits.size, other_time)
+  }
+
+  // Any cycle that takes in the next machine is longer, and leaves every machine waiting.
+  claim if succeeds and result.waits.size < machines.size {
+    if is_workable(machines, result.waits.size + 1, other_time) {
+      other_time > result.time and all_stand_idle(machines, result.waits.size + 1, other_time)
+    }
+  }
+
+  tending.plan(machines, times => times)
+}
+
+// The claims of `plan` are proved for the lookups that it's given. This gives it any lookup that
+// can't fail.
+pub fn plan_by_number(machines: [Int], lookup: readonly fn(Int) -> Times) -> Cycle {
+  tending.plan(machines, lookup)
+}
