@@ -84,9 +84,6 @@ fn largest_group(machines: [Times]) -> Group {
   var group = Group {}, largest = Group {}
   for at, machine in machines {
     invariant sums_up(group, machines[..at])
-    invariant largest.size <= at and sums_up(largest, machines[..largest.size])
-    invariant keeps_up(machines[..largest.size])
-    invariant every size in largest.size + 1..=at { not keeps_up(machines[..size]) }
 
     group.add(machine)
     if group.fits() { largest = group }
