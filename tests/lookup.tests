@@ -45,3 +45,9 @@ test "each machine is looked up once, in walking order" with Routing = OnlyLathe
   expect tending.plan(machines, machine => Routing.times(machine)).machine_count() == 5
   expect Routing.times.calls.map(call => call.args.machine) == machines
 }
+
+test "a million machines can make one group" {
+  machine = Times { load: 1, unload: 1, run: 2_999_998, walk: 1 }
+  cycle = tending.plan(List.filled(1_000_001, machine), times => times)
+  expect cycle.machine_count() == 1_000_000 and cycle.time == 3_000_000 and cycle.idle == 0
+}
