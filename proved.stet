@@ -65,8 +65,38 @@ pub fn plan_does_no_harm(machines: [Times], round: Size, other_time: Int) -> Cyc
   tending.plan(machines, times => times)
 }
 
-// The claims of `plan` are proved for the lookups that it's given. This gives it any lookup that
-// can't fail.
+// The claims of `plan` are proved for the kinds of lookup that it's given. This gives it any lookup
+// of numbers that can't fail.
 pub fn plan_by_number(machines: [Int], lookup: readonly fn(Int) -> Times) -> Cycle {
   tending.plan(machines, lookup)
+}
+
+pub data NoRouting { machine: Text }
+
+// This gives it any lookup of names that can fail, like those in README.md and the demo.
+pub fn plan_by_name(machines: [Str], lookup: readonly fn(Str) -> Times fails NoRouting) -> Cycle {
+  // The plan is the one for the times themselves, which is proved above to do no harm.
+  claim if succeeds {
+    result == tending.plan(tending.times_of(machines, lookup), times => times)
+  }
+
+  // The caller gets the lookup's first failure, as it was.
+  claim if fails NoRouting(problem) {
+    any at, machine in machines {
+      tending.finds_all(machines[..at], lookup) and lookup(machine) fails cause and cause == problem
+    }
+  }
+
+  tending.plan(machines, lookup)
+}
+
+// README.md's lookup, with any table.
+pub fn plan_from_table(machines: [Str], routing: Map<Text, Times>) -> Cycle {
+  // A cell is refused for lack of routing just when the table lacks one of its machines.
+  claim fails NoRouting(_) == any machine in machines { not routing.has(machine) }
+
+  claim never panics
+  claim terminates
+
+  tending.plan(machines, machine => routing.get(machine) else fail NoRouting { machine })
 }

@@ -45,12 +45,15 @@ CycleTooLong is Shown {
 // is asked about each of them once, in that order. If it fails, this fails in the same way.
 pub fn plan<Machine, E>(machines: [Machine], lookup: readonly fn(Machine) -> Times fails E) -> Cycle
     fails E | CycleTooLong {
-  claim if succeeds { is_cycle_of(result, machines.map(lookup)) }
+  // No failure of the lookup's is ever swallowed, and none is made up.
+  claim (succeeds or fails CycleTooLong(_)) == finds_all(machines, lookup)
+
+  claim if succeeds { is_cycle_of(result, times_of(machines, lookup)) }
   claim if succeeds {
-    is_largest_group(result.machine_count(), machines.map(lookup))
+    is_largest_group(result.machine_count(), times_of(machines, lookup))
   }
 
-  claim if fails CycleTooLong(_) { is_too_long(machines.map(lookup)) }
+  claim if fails CycleTooLong(_) { is_too_long(times_of(machines, lookup)) }
 
   largest_cycle(machines.map(lookup))
 }
@@ -108,6 +111,25 @@ fn largest_cycle(machines: [Times]) -> Cycle fails CycleTooLong {
 }
 
 // The claims above are written in terms of these definitions, which call none of the code.
+
+// Whether the lookup has times for every machine.
+pub spec fn finds_all<Machine: Exact, E>(
+  machines: [Machine],
+  lookup: readonly fn(Machine) -> Times fails E,
+) -> Bool {
+  every machine in machines { lookup(machine) succeeds }
+}
+
+// The times that the lookup gives. A claim that said `machines.map(lookup)` would only be proved
+// for lookups that can't fail.
+pub spec fn times_of<Machine: Exact, E>(
+  machines: [Machine],
+  lookup: readonly fn(Machine) -> Times fails E,
+) -> [Times] {
+  require finds_all(machines, lookup)
+
+  machines.map(machine => lookup(machine) catch _ { never })
+}
 
 // The time from the start of a machine's service until it has finished running.
 pub spec fn turnaround(machine: Times) -> Int { machine.unload + machine.load + machine.run }
