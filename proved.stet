@@ -100,3 +100,32 @@ pub fn plan_from_table(machines: [Str], routing: Map<Text, Times>) -> Cycle {
 
   tending.plan(machines, machine => routing.get(machine) else fail NoRouting { machine })
 }
+
+pub port Routing {
+  times(machine: Str) readonly -> Times?
+}
+
+// The claims of `plan` leave out a lookup that uses a port, since it could answer differently each
+// time. These are about the answers that one gave, whatever they were.
+pub fn plan_from_port(machines: [Str]) -> Cycle uses Routing {
+  // Each machine is looked up once, in walking order.
+  claim if succeeds {
+    Routing.times.calls.map(call => call.args.machine) == machines
+  }
+
+  // A machine that isn't found fails the plan. Otherwise it's the plan for the times that were
+  // given.
+  claim fails NoRouting(_) == any call in Routing.times.calls { call.result is not some(some(_)) }
+  claim if not fails NoRouting(_) {
+    answers =
+      Routing.times.calls.map(call => if call.result is some(some(times)) { times } else { never })
+    if succeeds {
+      tending.is_cycle_of(result, answers)
+        and tending.is_largest_group(result.machine_count(), answers)
+    } else {
+      tending.is_too_long(answers)
+    }
+  }
+
+  tending.plan(machines, machine => Routing.times(machine) else fail NoRouting { machine })
+}

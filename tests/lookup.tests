@@ -1,4 +1,6 @@
 // Lookups of the kinds that a planning tool would pass, through the package's public names alone.
+import io
+import system { FakeDisk }
 import tending { Times }
 
 const lathe = Times { load: 60, unload: 40, run: 500, walk: 20 }
@@ -44,6 +46,52 @@ test "each machine is looked up once, in walking order" with Routing = OnlyLathe
   machines = [7, 3, 9, 1, 8, 2, 5]
   expect tending.plan(machines, machine => Routing.times(machine)).machine_count() == 5
   expect Routing.times.calls.map(call => call.args.machine) == machines
+}
+
+test "no machine is looked up after a failure" with Routing = OnlyLathes {} {
+  expect tending.plan([7, 3, 9], machine => {
+    times = Routing.times(machine)
+    if machine == 3 { fail NoRouting { machine: "3" } }
+    times
+  }) fails NoRouting { machine: "3" }
+
+  expect Routing.times.calls.map(call => call.args.machine) == [7, 3]
+}
+
+test "an empty list gets an empty plan, with no lookup" with Routing = OnlyLathes {} {
+  cycle = tending.plan(List<Int>(), machine => Routing.times(machine))
+  expect cycle.machine_count() == 0
+    and cycle.time == 0
+    and cycle.waits.is_empty()
+    and cycle.idle == 0
+  expect Routing.times never called
+}
+
+data Station { name: Text, feed_rate: F64, times: Times }
+
+test "a machine can be a record of the caller's" {
+  stations = [
+    Station { name: "drill", feed_rate: 0.2, times: drill },
+    Station { name: "lathe", feed_rate: 0.5, times: lathe },
+  ]
+
+  expect tending.plan(stations, station => station.times) == plan_by_name(["drill", "lathe"])
+}
+
+// Each machine has a file that holds its run time.
+fn read_times(machine: Str) -> Times {
+  run = io.read("routing/{machine}").to_int() else fail NoRouting { machine }
+  Times { ..lathe, run: tending.Tenths.of(run) else fail NoRouting { machine } }
+}
+
+test "a lookup can read files, and a missing one fails the plan"
+    with Fs, Disk, FileInfo, FileControl = FakeDisk.new() {
+  Fs.files["routing/rough"] = copy "300".bytes
+  Fs.files["routing/finish"] = copy "500".bytes
+
+  machines: List<Str> = ["rough", "finish"]
+  expect tending.plan(machines, read_times).waits == [200, 0]
+  expect tending.plan(machines + ["saw"], read_times) fails io.Error { reason: :missing, .. }
 }
 
 test "a million machines can make one group" {
