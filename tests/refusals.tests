@@ -1,7 +1,7 @@
 // What the package refuses, as a caller meets it.
 import sim
 import tasks
-import tending { Tenths, Times }
+import tending { CycleTooLong, Tenths, Times }
 
 const lathe = Times { load: 60, unload: 40, run: 500, walk: 20 }
 
@@ -35,4 +35,51 @@ test "Tenths.of returns none for a negative number, and keeps any other" {
 
   time = each(0, 1, Int.max_value())
   expect Tenths.of(time) == time
+}
+
+// Its service and run come to the largest Int exactly.
+const longest = Times { load: 1, unload: 1, run: Int.max_value() - 2, walk: 0 }
+
+test "a cycle of the largest Int is planned exactly" {
+  cycle = tending.plan([lathe, longest], times => times)
+  expect cycle.time == Int.max_value()
+  expect cycle.waits == [Int.max_value() - 600, 0]
+  expect cycle.idle == Int.max_value() - 122
+}
+
+test "a cycle of one tenth more fails, and isn't cut down to a smaller group" {
+  too_long = each(
+    Times { ..longest, load: 2 },
+    Times { ..longest, unload: 2 },
+    Times { ..longest, run: longest.run + 1 },
+  )
+
+  expect tending.plan([too_long], times => times) fails CycleTooLong {}
+  expect tending.plan([lathe, too_long], times => times) fails CycleTooLong {}
+}
+
+data NoRouting { machine: Text }
+
+// What a planning tool would tell its user.
+fn report(machines: [Str]) -> Text {
+  routing = Map<Text, Times>.of_pairs([("lathe", lathe), ("kiln", Times { ..longest, load: 2 })])
+  cycle = tending.plan(machines, machine => routing.get(machine)
+      else fail NoRouting { machine }) catch e {
+    return match e {
+      NoRouting(missing) => "no routing for {missing.machine}"
+      CycleTooLong(problem) => "{problem}"
+    }
+  }
+
+  "a cycle of {cycle.time}"
+}
+
+test "a caller can tell CycleTooLong from its lookup's failure, and show its message" {
+  expect report(["lathe"]) == "a cycle of 600"
+  expect report(["lathe", "saw"]) == "no routing for saw"
+  expect report(["lathe", "kiln"]) == "the cycle is too long to count in tenths of a second"
+}
+
+test "a missing machine is reported even if the cycle would be too long" {
+  expect report(["kiln", "saw"]) == "no routing for saw"
 }
