@@ -32,8 +32,14 @@ spec fn all_stand_idle(machines: [Times], size: Int, time: Int) -> Bool {
   }
 }
 
-// The claims hold for any round, and for any other time that someone might propose for a cycle.
-pub fn plan_does_no_harm(machines: [Times], round: Size, other_time: Int) -> Cycle {
+// The claims hold for any round, and for any other cycle time or group size that someone might
+// propose.
+pub fn plan_does_no_harm(
+  machines: [Times],
+  round: Size,
+  other_time: Int,
+  other_size: Size,
+) -> Cycle {
   // A cell gets a plan unless its times are absurd, and the plan tends something.
   claim if machines.all(times => times.load + times.unload + times.run <= Int.max_value()) {
     succeeds
@@ -55,6 +61,18 @@ pub fn plan_does_no_harm(machines: [Times], round: Size, other_time: Int) -> Cyc
     not is_workable(machines, result.waits.size, other_time)
   }
 
+  // The tender doesn't hold up the whole group.
+  claim if succeeds and machines.size > 0 {
+    not all_stand_idle(machines, result.machine_count(), result.time)
+  }
+
+  // The tender really is free for the idle time that's reported, and for no longer.
+  claim if succeeds and result.waits.size == 1 { result.idle == machines[0].run }
+  claim if succeeds and result.waits.size != 1 {
+    arrival(machines, result.time, round, result.waits.size) + result.idle
+      == arrival(machines, result.time, round + 1, 0)
+  }
+
   // Any cycle that takes in the next machine is longer, and leaves every machine waiting.
   claim if succeeds and result.waits.size < machines.size {
     if is_workable(machines, result.waits.size + 1, other_time) {
@@ -62,7 +80,35 @@ pub fn plan_does_no_harm(machines: [Times], round: Size, other_time: Int) -> Cyc
     }
   }
 
-  tending.plan(machines, times => times)
+  // No group beyond that would do either, so no tender is wasted.
+  claim if succeeds and result.machine_count() < other_size <= machines.size {
+    if is_workable(machines, other_size, other_time) {
+      all_stand_idle(machines, other_size, other_time)
+    }
+  }
+
+  cycle = tending.plan(machines, times => times)
+
+  // Without these steps, the claims about larger groups take a long search.
+  proof larger_group_waits(machines, cycle, cycle.waits.size + 1, other_time)
+  proof larger_group_waits(machines, cycle, other_size, other_time)
+  cycle
+}
+
+// Any cycle that works for a group beyond the largest is longer, and leaves every machine waiting.
+proof fn larger_group_waits(machines: [Times], cycle: Cycle, size: Int, time: Int) {
+  require tending.is_cycle_of(cycle, machines), tending.is_largest_group(cycle.waits.size, machines)
+
+  claim if cycle.waits.size < size <= machines.size and is_workable(machines, size, time) {
+    time > cycle.time and all_stand_idle(machines, size, time)
+  }
+
+  if cycle.waits.size < size <= machines.size and is_workable(machines, size, time) {
+    prove not tending.keeps_up(machines[..size])
+    prove size > 1
+    prove tending.workload(machines[..size]) <= time
+    prove every at in 0..size { tending.turnaround(machines[at]) < time }
+  }
 }
 
 // The claims of `plan` are proved for the kinds of lookup that it's given. This gives it any lookup
