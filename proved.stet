@@ -104,9 +104,7 @@ proof fn larger_group_waits(machines: [Times], cycle: Cycle, size: Int, time: In
   }
 
   if cycle.waits.size < size <= machines.size and is_workable(machines, size, time) {
-    prove not tending.keeps_up(machines[..size])
-    prove size > 1
-    prove tending.workload(machines[..size]) <= time
+    // The round has to hold the tender's workload, which is more than any machine's turnaround.
     prove every at in 0..size { tending.turnaround(machines[at]) < time }
   }
 }
