@@ -20,7 +20,9 @@
    the cycle and make every machine wait.
 5. The answer is exact, for the times that the lookup gave. Nothing is rounded or wraps around.
 6. A lookup can read the routing data, but can't change it.
+7. A caller can read a finished plan, but can't alter it or make one up.
 
 ## Other rules
 - Each entry in the list is a machine of its own, so a name that's listed twice is two machines with
   the same times, and not two visits to one.
+- A lookup's failure comes before `CycleTooLong`, even if it's for a machine later in the list.

@@ -33,8 +33,8 @@ That prints `2 600 [300, 0] 395`. demo/main.stet is another program to start fro
 
 - A machine can be a name, a number or a record of yours. The lookup is asked about every machine
   once, in order. It may read a table, a file or a `readonly` port, but can't change them.
-- If the lookup fails, `plan` fails in the same way. Its only failure of its own is `CycleTooLong`,
-  for a cycle that's more than an Int can hold.
+- If the lookup fails, `plan` asks about no more machines, and fails in the same way. Its only
+  failure of its own is `CycleTooLong`, for a cycle that's more than an Int can hold.
 - A time can't be negative, and building a `Times` from a negative number panics. Convert a number
   from outside with `tending.Tenths.of(n)`, which returns none for one.
 - An empty list gives a group of no machines, and times of 0.
@@ -58,16 +58,40 @@ For any list of times:
 - No machine's wait is negative. A tender that starts a round every `time` tenths never reaches a
   running machine, and each machine has stood for just the wait that's reported.
 - The tender's work, walking and idle time add up to the cycle, and no shorter cycle would work.
-- The tender keeps up with the group, and with no larger one. The group has at least one machine,
-  unless the list is empty.
-- Any cycle that took in the next machine would be longer, and would make every machine wait.
+- The tender keeps up with the group, so some machine never waits. The group has at least one
+  machine, unless the list is empty.
+- Any cycle that took in the next machine would be longer. With that machine or any more, every
+  machine would wait.
 - The calculation always ends and never panics, and only fails if the cycle is too long for an Int.
 
-That `plan` uses the times that its lookup gives is proved for numbered machines and a lookup that
-can't fail. The compiler refuses a lookup that changes the routing data.
+`plan` gives that answer for the times that its lookup gives. This is proved for each kind of lookup
+below, and a lookup's failure is never swallowed or made up.
+
+| The lookup | What else is proved |
+|-|-|
+| Any lookup of numbers that can't fail, and uses no port or file | |
+| Any lookup of names that uses no port or file, and can fail with a `NoRouting`, as the example's and the demo's do | The caller gets the first failure, unchanged. |
+| The example's, with any table | It fails with `NoRouting` just when a machine isn't in the table. `plan` always ends and never panics. |
+| One that asks a `readonly` port for a name's times, whatever the port answers | If there's a plan, each machine was looked up once, in order. |
+
+The proofs stop there. `plan` runs the same code for other types of machine or failure, and for other
+lookups that use ports or files, but those aren't proved. Nothing is proved of your own lookup, which
+could give wrong times, panic or never end. The proofs assume that memory doesn't run out, and take
+the walks as they're described above.
+
+## What's checked in other ways
+
+- The compiler refuses a lookup that changes a table, a port or a file, and a caller that alters a
+  `Cycle` or makes one up. Scripts in test/ try each. On a web page, Stet's `readonly` is weaker, and
+  doesn't stop a lookup from changing the page's state or sending a request.
+- A time is checked at run time as it goes into a `Times`, unless the compiler can see that it isn't
+  negative.
 
 ## What's only tested
 
-- Lookups that fail, machines of other types, and that each machine is looked up once and in order.
+- Machines that are records of your own, and lookups that read files.
+- That no machine is looked up after a failure.
+- That a negative time panics, that `Tenths.of` returns none for one, and `CycleTooLong`'s message.
 - That a tender with no timetable, who serves each machine as soon as it can, settles into the same
   cycle. tests/shop_floor.tests simulates one.
+- That the example prints what this page says. test/readme.sh runs it in a new program.
