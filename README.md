@@ -72,7 +72,7 @@ below, and a lookup's failure is never swallowed or made up.
 | Any lookup of numbers that can't fail, and uses no port or file | |
 | Any lookup of names that uses no port or file, and can fail with a `NoRouting`, as the example's and the demo's do | The caller gets the first failure, unchanged. |
 | The example's, with any table | It fails with `NoRouting` just when a machine isn't in the table. `plan` always ends and never panics. |
-| One that asks a `readonly` port for a name's times, whatever the port answers | If there's a plan, each machine was looked up once, in order. |
+| One that asks a `readonly` port for a name's times, whatever the port answers | Each machine is looked up once, in order, and none after one that isn't found. The failure names that machine. |
 
 The proofs stop there. `plan` runs the same code for other types of machine or failure, and for other
 lookups that use ports or files, but those aren't proved. Nothing is proved of your own lookup, which
@@ -90,7 +90,6 @@ the walks as they're described above.
 ## What's only tested
 
 - Machines that are records of your own, and lookups that read files.
-- That no machine is looked up after a failure.
 - That a negative time panics, that `Tenths.of` returns none for one, and `CycleTooLong`'s message.
 - That a tender with no timetable, who serves each machine as soon as it can, settles into the same
   cycle. tests/shop_floor.tests simulates one.

@@ -153,8 +153,17 @@ pub port Routing {
 // time. These are about the answers that one gave, whatever they were.
 pub fn plan_from_port(machines: [Str]) -> Cycle uses Routing {
   // Each machine is looked up once, in walking order.
-  claim if succeeds {
+  claim if not fails NoRouting(_) {
     Routing.times.calls.map(call => call.args.machine) == machines
+  }
+
+  // The lookups end at the first machine that isn't found, and the failure names that machine.
+  claim if fails NoRouting(problem) {
+    any at, machine in machines {
+      problem.machine == machine
+        and Routing.times.calls.map(call => call.args.machine) == machines[..=at]
+        and every call in Routing.times.calls[..at] { call.result is some(some(_)) }
+    }
   }
 
   // A machine that isn't found fails the plan. Otherwise it's the plan for the times that were
