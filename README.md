@@ -38,6 +38,7 @@ That prints `2 600 [300, 0] 395`. demo/main.stet is another program to start fro
 - A time can't be negative, and building a `Times` from a negative number panics. Convert a number
   from outside with `tending.Tenths.of(n)`, which returns none for one.
 - An empty list gives a group of no machines, and times of 0.
+- Two plans can be compared with `==`.
 
 ## How the group is chosen
 
@@ -94,3 +95,4 @@ the walks as they're described above.
 - That a tender with no timetable, who serves each machine as soon as it can, settles into the same
   cycle. tests/shop_floor.tests simulates one.
 - That the example prints what this page says. test/readme.sh runs it in a new program.
+- That another package can compare two plans. test/importer.sh tries it.
