@@ -70,15 +70,19 @@ below, and a lookup's failure is never swallowed or made up.
 
 | The lookup | What else is proved |
 |-|-|
-| Any lookup of numbers that can't fail, and uses no port or file | |
-| Any lookup of names that uses no port or file, and can fail with a `NoRouting`, as the example's and the demo's do | The caller gets the first failure, unchanged. |
+| Any lookup of Ints that can't fail, and uses no port or file | |
+| Any lookup of names that uses no port or file, and can fail with a `NoRouting` like the example's | The caller gets the first failure, unchanged. |
 | The example's, with any table | It fails with `NoRouting` just when a machine isn't in the table. `plan` always ends and never panics. |
 | One that asks a `readonly` port for a name's times, whatever the port answers | Each machine is looked up once, in order, and none after one that isn't found. The failure names that machine. |
 
-The proofs stop there. `plan` runs the same code for other types of machine or failure, and for other
-lookups that use ports or files, but those aren't proved. Nothing is proved of your own lookup, which
-could give wrong times, panic or never end. The proofs assume that memory doesn't run out, and take
-the walks as they're described above.
+The package's proofs stop there. `plan` runs the same code for other lookups and for your own types
+of machine or failure, even your copy of `NoRouting`, but Stet proves each use separately. To have
+yours proved, put a claim on your function that calls `plan`. test/own_lookups.sh does that for a
+record, a failure of its own and a lookup that reads files, and proves that a plan is the right one
+for the times that were looked up.
+
+Nothing is proved of your own lookup, which could give wrong times, panic or never end. The proofs
+assume that memory doesn't run out, and take the walks as they're described above.
 
 ## What's checked in other ways
 
@@ -90,7 +94,7 @@ the walks as they're described above.
 
 ## What's only tested
 
-- Machines that are records of your own, and lookups that read files.
+- That a lookup which reads files is asked about the right machines, and its failure is passed on.
 - That a negative time panics, that `Tenths.of` returns none for one, and `CycleTooLong`'s message.
 - That a tender with no timetable, who serves each machine as soon as it can, settles into the same
   cycle. tests/shop_floor.tests simulates one.
