@@ -4,11 +4,18 @@
 1. **Is the group the largest that fits, even if a smaller one doesn't?** A slow machine late in the
    order lengthens the cycle, which can make room for machines that didn't fit before it. SPEC.md
    says "largest", so the package takes that group, though its fast machines may then wait a long
-   time. The other reading is to stop at the first machine that doesn't fit.
+   time. Of a hundred of README.md's drills it takes three. Put a lathe with a one-hour cycle behind
+   them, and it takes all 101, and each drill waits 59.5 minutes. The other reading is to stop at
+   the first machine that doesn't fit.
 2. **How long is the walk from the group's last machine back to its first?** The lookup only gives
-   the walk to the next machine, so the last machine's walk stands in for it, as it does in the
-   textbook formula. That suits a ring or a U. In a straight line the real walk back is longer, and
-   the group may be too large.
+   the walk to the next machine, so that stands in for it, as it does in the textbook formula, even
+   though the next machine isn't in the group. That can be wrong in either direction.
+   - Of nine of README.md's lathes, 2 s apart in a line or a ring, the plan takes five in a 60 s
+     cycle. The real walk back is 8 s, so the round takes 66 s, and only four fit.
+   - Of two such lathes 2 s apart, with a third 60 s further on, it takes one, though two fit.
+
+   The alternatives are to have the tender retrace its steps, or to ask the caller for the walk back
+   from each machine.
 3. **Does the tender of a single machine walk?** Here it doesn't, since it has nowhere to go. So one
    machine can always be served, however far away the next one is.
 

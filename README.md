@@ -48,9 +48,11 @@ the group is the most machines, from the first on, that it keeps up with. So a f
 for the slowest, but the tender never holds up the cell. Waits and idle time are those of a cell
 that has settled into its rhythm, and not of its first rounds.
 
-The last machine's walk counts as the walk back to the first. If the way back is longer, as in a
-straight line, the plan is too hopeful. The tender of a single machine doesn't walk. NOTES.md has
-these open questions.
+Whichever machine ends the group, its walk to the next machine counts as the walk back to the first.
+If the real way back is longer, as it is along a line or from partway round a ring, the tender may
+fall behind, so check that `idle` covers the difference. If it's shorter, a larger group may fit.
+For the list's last machine, give the walk back to the first. The tender of a single machine doesn't
+walk. NOTES.md has these open questions.
 
 ## What's proved
 

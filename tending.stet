@@ -15,7 +15,7 @@ pub data Times {
   load: Tenths,
   unload: Tenths,
   run: Tenths,   // Unattended.
-  walk: Tenths,  // To the next machine, or back to the first if this one ends the group.
+  walk: Tenths,  // To the next machine. If the group ends here, it's taken as the walk back.
 }
 
 // One round of a group of machines, which repeats.
