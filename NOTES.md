@@ -18,6 +18,9 @@
    from each machine.
 3. **Does the tender of a single machine walk?** Here it doesn't, since it has nowhere to go. So one
    machine can always be served, however far away the next one is.
+4. **Will the package be used on a web page?** There Stet's `readonly` lets a lookup change routing
+   data that's kept in one of the page's vars, which SPEC.md forbids. A `pure` lookup would stop
+   that, but it couldn't read a var, a file or a `readonly` port either, so it stays `readonly`.
 
 ## Rules that always hold
 1. No machine's wait is negative: the tender never reaches a machine that's still running.
@@ -26,7 +29,7 @@
 4. The group is the largest that the tender keeps up with. Adding the next machine would lengthen
    the cycle and make every machine wait.
 5. The answer is exact, for the times that the lookup gave. Nothing is rounded or wraps around.
-6. A lookup can read the routing data, but can't change it.
+6. A lookup can read the routing data, but can't change it, except as question 4 says.
 7. A caller can read a finished plan, but can't alter it or make one up.
 
 ## Other rules

@@ -32,7 +32,8 @@ That prints `2 600 [300, 0] 395`. demo/main.stet is another program to start fro
 | `idle` | How long the tender neither works nor walks in a round. |
 
 - A machine can be a name, a number or a record of yours. The lookup is asked about every machine
-  once, in order. It may read a table, a file or a `readonly` port, but can't change them.
+  once, in order. It may read a table, a file or a `readonly` port, but can't change them. Outside a
+  web page it can't send a request, even a GET, so fetch remote times into a table first.
 - If the lookup fails, `plan` asks about no more machines, and fails in the same way. Its only
   failure of its own is `CycleTooLong`, for a cycle that's more than an Int can hold.
 - A time can't be negative, and building a `Times` from a negative number panics. Convert a number
@@ -90,7 +91,7 @@ assume that memory doesn't run out, and take the walks as they're described abov
 
 - The compiler refuses a lookup that changes a table, a port or a file, and a caller that alters a
   `Cycle` or makes one up. Scripts in test/ try each. On a web page, Stet's `readonly` is weaker, and
-  doesn't stop a lookup from changing the page's state or sending a request.
+  doesn't stop a lookup from changing the page's state, even its routing data, or sending a request.
 - A time is checked at run time as it goes into a `Times`, unless the compiler can see that it isn't
   negative.
 

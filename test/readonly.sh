@@ -11,6 +11,7 @@ check_lookup() {
   cat > "$folder/main.stet" <<END
 import io
 import tending { Times }
+import web
 
 port Routing {
   run_time() readonly -> Int
@@ -52,3 +53,4 @@ accepts '_ = io.read("routing.csv")'
 refuses 'times.run = 0' capture-edited
 refuses 'Routing.set_run_time(0)' effect-not-allowed
 refuses 'io.save("routing.csv", "")' effect-not-allowed
+refuses '_ = web.get_text("/times")' effect-not-allowed
