@@ -17,10 +17,33 @@ spec fn finish(machines: [Times], time: Int, round: Int, at: Int) -> Int {
   arrival(machines, time, round, at) + machines[at].unload + machines[at].load + machines[at].run
 }
 
-// Whether rounds can start this far apart. The tender has to be back in time for the next one,
-// and mustn't meet a running machine in it.
+// The ways from a group's last machine to its first: back over the tender's steps, or onward round
+// the route.
+type Way = back | onward
+
+// How long after the start of a round the tender stands at the first machine again.
+spec fn time_to_return(machines: [Times], size: Int, way: Way) -> Int {
+  if size == 0 { return 0 }
+
+  last = size - 1
+  passed = match way {
+    :back => machines[..last]
+    :onward => machines[last..]
+  }
+
+  served = time_to_pass(machines[..last]) + machines[last].unload + machines[last].load
+  served + passed.sum(machine => machine.walk)
+}
+
+// The same, if it takes the quicker way.
+spec fn soonest_return(machines: [Times], size: Int) -> Int {
+  min(time_to_return(machines, size, :back), time_to_return(machines, size, :onward))
+}
+
+// Whether rounds can start this far apart. The tender has to be back in time for the next one, by
+// either way, and mustn't meet a running machine in it.
 spec fn is_workable(machines: [Times], size: Int, time: Int) -> Bool {
-  (size <= 1 or time_to_pass(machines[..size]) <= time) and every at in 0..size {
+  soonest_return(machines, size) <= time and every at in 0..size {
     finish(machines, time, 0, at) <= arrival(machines, time, 1, at)
   }
 }
@@ -68,9 +91,8 @@ pub fn plan_does_no_harm(
 
   // The tender really is free for the idle time that's reported, and for no longer.
   claim if succeeds and result.waits.size == 1 { result.idle == machines[0].run }
-  claim if succeeds and result.waits.size != 1 {
-    arrival(machines, result.time, round, result.waits.size) + result.idle
-      == arrival(machines, result.time, round + 1, 0)
+  claim if succeeds {
+    soonest_return(machines, result.waits.size) + result.idle == result.time
   }
 
   // Any cycle that takes in the next machine is longer, and leaves every machine waiting.

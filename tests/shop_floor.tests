@@ -3,9 +3,30 @@ import tending { Times }
 
 data Round { time: Int, waits: List<Int>, idle: Int }
 
+type Way = back | onward
+
+// Times the walk from a machine to the route's first, one stretch at a time.
+fn walk_home(route: [Times], from: Int, way: Way) -> Int {
+  var at = from, time = 0
+  while at != 0 {
+    match way {
+      :back => {
+        at -= 1
+        time += route[at].walk
+      }
+      :onward => {
+        time += route[at].walk
+        at = (at + 1) % route.size
+      }
+    }
+  }
+
+  time
+}
+
 // Times one round. The tender serves each machine as soon as it can, and stands by one that's still
 // running. The finishes are counted from the round's start, and afterward from the next one's.
-fn go_round(group: [Times], edit finishes: [Int]) -> Round {
+fn go_round(group: [Times], walk_back: Int, edit finishes: [Int]) -> Round {
   var now = 0, waits = List<Int>(), idle = 0
   for at, machine in group {
     if now < finishes[at] {
@@ -16,36 +37,47 @@ fn go_round(group: [Times], edit finishes: [Int]) -> Round {
     waits.push(now - finishes[at])
     now += machine.unload + machine.load
     finishes[at] = now + machine.run
-    if group.size > 1 { now += machine.walk }
+    now += if at + 1 < group.size { machine.walk } else { walk_back }
   }
 
   for edit finish in finishes { finish -= now }
   Round { time: now, waits, idle }
 }
 
-// Returns the round that the floor settles into. That can take many rounds, since a machine that's
-// nearly the slowest gains only a little in each.
-fn watch(group: [Times]) -> Round {
-  var finishes = List.filled(group.size, 0)
+// Returns the round that a group of this size settles into. That can take many rounds, since a
+// machine that's nearly the slowest gains only a little in each.
+fn watch(route: [Times], size: Int, way: Way) -> Round {
+  walk_back = if size == 0 { 0 } else { walk_home(route, size - 1, way) }
+  var finishes = List.filled(size, 0)
   loop {
     before = finishes
-    round = go_round(group, edit finishes)
+    round = go_round(route[..size], walk_back, edit finishes)
     if finishes == before { return round }
   }
 }
 
-// The tender has fallen behind if every machine has to wait for it.
-fn keeps_up(group: [Times]) -> Bool { watch(group).waits.has(0) }
+// The tender has fallen behind if every machine has to wait for it, whichever way it returns.
+fn keeps_up(route: [Times], size: Int) -> Bool {
+  Way.all.any(way => watch(route, size, way).waits.has(0))
+}
+
+// The tender tries both ways, and keeps to the one that leaves it less to do.
+fn best_round(route: [Times], size: Int) -> Round {
+  back = watch(route, size, :back)
+  onward = watch(route, size, :onward)
+  if back.time - back.idle <= onward.time - onward.idle { back } else { onward }
+}
 
 fn expect_same_as_shop_floor(machines: [Times]) {
   cycle = tending.plan(machines, times => times)
   var size = machines.size
-  while size > 0 and not keeps_up(machines[..size]) { size -= 1 }
+  while size > 0 and not keeps_up(machines, size) { size -= 1 }
 
   expect cycle.machine_count() == size
-  expect Round { time: cycle.time, waits: cycle.waits, idle: cycle.idle } == watch(machines[..size])
+  expect Round { time: cycle.time, waits: cycle.waits, idle: cycle.idle }
+    == best_round(machines, size)
   if size < machines.size {
-    with_next = watch(machines[..size + 1])
+    with_next = best_round(machines, size + 1)
     expect with_next.time > cycle.time and with_next.waits.all(wait => wait > 0)
   }
 }
