@@ -49,11 +49,18 @@ the group is the most machines, from the first on, that it keeps up with. So a f
 for the slowest, but the tender never holds up the cell. Waits and idle time are those of a cell
 that has settled into its rhythm, and not of its first rounds.
 
-Whichever machine ends the group, its walk to the next machine counts as the walk back to the first.
-If the real way back is longer, as it is along a line or from partway round a ring, the tender may
-fall behind, so check that `idle` covers the difference. If it's shorter, a larger group may fit.
-For the list's last machine, give the walk back to the first. The tender of a single machine doesn't
-walk. NOTES.md has these open questions.
+The list is a closed route: each machine's `walk` leads to the next in the list, and the last one's
+leads back to the first. In each round the tender goes out from the group's first machine to its
+last, and returns by the shorter of two ways:
+
+- Back over its steps, which takes as long as the way out.
+- Onward round the route, past any machines outside the group, without serving them.
+
+Its walking is the way out plus that way back, so the tender of a single machine doesn't walk.
+
+The package knows of no other shortcut, such as one across a ring, and it trusts the last machine's
+walk. **If your machines stand in a straight line, give the line's whole length as the last one's
+walk.** A 0 there would promise a way back that doesn't exist.
 
 ## What's proved
 

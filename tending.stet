@@ -1,7 +1,8 @@
 // Works out how many machines one robot or operator, the tender, can serve.
 //
 // The tender goes round a group of machines in order. At each one it unloads the finished part,
-// loads the next and walks on, while the machine runs unattended.
+// loads the next and walks on, while the machine runs unattended. From the last, it returns to the
+// first by the shorter way: back over its steps, or onward round the route.
 
 pub module
 
@@ -15,7 +16,7 @@ pub data Times {
   load: Tenths,
   unload: Tenths,
   run: Tenths,   // Unattended.
-  walk: Tenths,  // To the next machine. If the group ends here, it's taken as the walk back.
+  walk: Tenths,  // To the next machine in the list, or from the list's last to its first.
 }
 
 // One round of a group of machines, which repeats.
@@ -62,19 +63,28 @@ pub fn plan<Machine, E>(machines: [Machine], lookup: readonly fn(Machine) -> Tim
 fn Times.own_cycle(self) -> i128 { i128(@unload) + @load + @run }
 
 // What a group of machines asks of its tender. The sums are wide enough for any list of any times.
-type Group { size: Size = 0, service: i128 = 0, walking: i128 = 0, slowest: i128 = 0 }
+type Group {
+  size: Size = 0,
+  service: i128 = 0,
+  way_out: i128 = 0,      // The walk from its first machine to its last.
+  next_walk: Tenths = 0,  // This only joins the way out if another machine joins the group.
+  route: i128,            // The walk round all the machines, in the group or not.
+  slowest: i128 = 0,
+}
 
 fn Group.add(edit self, machine: Times) {
   @size += 1
   @service += i128(machine.unload) + machine.load
-  @walking += machine.walk
+  @way_out += @next_walk
+  @next_walk = machine.walk
   @slowest = max(@slowest, machine.own_cycle())
 }
 
-// The tender's work and walking in one round. With only one machine, it has nowhere to walk to.
-fn Group.busy(self) -> i128 {
-  if @size > 1 { @service + @walking } else { @service }
-}
+// The tender retraces its steps, or walks the rest of the route if that's shorter.
+fn Group.way_back(self) -> i128 { min(@way_out, @route - @way_out) }
+
+// The tender's work and walking in one round.
+fn Group.busy(self) -> i128 { @service + @way_out + @way_back() }
 
 // Whether the tender gets round in the time that the slowest machine takes.
 fn Group.fits(self) -> Bool { @busy() <= @slowest }
@@ -82,11 +92,12 @@ fn Group.fits(self) -> Bool { @busy() <= @slowest }
 // A group that doesn't fit may fit again once a slower machine joins, so this tries every size.
 fn largest_group(machines: [Times]) -> Group {
   claim is_largest_group(result.size, machines)
-  claim sums_up(result, machines[..result.size])
+  claim sums_up(result, machines)
 
-  var group = Group {}, largest = Group {}
+  route = machines.sum(machine => i128(machine.walk))
+  var group = Group { route }, largest = group
   for at, machine in machines {
-    invariant sums_up(group, machines[..at])
+    invariant group.size == at and sums_up(group, machines)
 
     group.add(machine)
     if group.fits() { largest = group }
@@ -134,28 +145,34 @@ pub spec fn times_of<Machine: Exact, E>(
 // The time from the start of a machine's service until it has finished running.
 pub spec fn turnaround(machine: Times) -> Int { machine.unload + machine.load + machine.run }
 
-// The tender's work and walking in one round of a group.
-pub spec fn workload(group: [Times]) -> Int {
+// The tender's work and walking in one round of a group. The rest of the route is outside it.
+pub spec fn workload(group: [Times], outside: [Times]) -> Int {
+  last = group.last() else return 0
   work = group.sum(machine => machine.unload + machine.load)
-  if group.size > 1 { work + group.sum(machine => machine.walk) } else { work }
+  way_out = group[..group.size - 1].sum(machine => machine.walk)
+  onward = last.walk + outside.sum(machine => machine.walk)
+  work + way_out + min(way_out, onward)
 }
 
 // Whether some machine, and not the tender, sets the pace.
-pub spec fn keeps_up(group: [Times]) -> Bool {
-  group.size == 0 or any machine in group { workload(group) <= turnaround(machine) }
+pub spec fn keeps_up(group: [Times], outside: [Times]) -> Bool {
+  group.size == 0 or any machine in group { workload(group, outside) <= turnaround(machine) }
 }
 
 // The tender keeps up with this many machines, and with no larger number of them.
 pub spec fn is_largest_group(size: Int, machines: [Times]) -> Bool {
   0 <= size <= machines.size
-    and keeps_up(machines[..size])
-    and every larger in size + 1..=machines.size { not keeps_up(machines[..larger]) }
+    and keeps_up(machines[..size], machines[size..])
+    and every larger in size + 1..=machines.size {
+      not keeps_up(machines[..larger], machines[larger..])
+    }
 }
 
 // The cycle accounts for all of the tender's time and each machine's, and can't be any shorter.
 pub spec fn is_cycle_of(cycle: Cycle, machines: [Times]) -> Bool {
   cycle.waits.size <= machines.size
-    and workload(machines[..cycle.waits.size]) + cycle.idle == cycle.time
+    and workload(machines[..cycle.waits.size], machines[cycle.waits.size..]) + cycle.idle
+      == cycle.time
     and (every at, wait in cycle.waits { turnaround(machines[at]) + wait == cycle.time })
     and if cycle.waits.size == 0 {
       cycle.time == 0
@@ -172,15 +189,17 @@ pub spec fn is_too_long(machines: [Times]) -> Bool {
   }
 }
 
-// The group's totals are those of these machines.
+// The group's totals are those of its machines, which are the first of these.
 spec fn sums_up(group: Group, machines: [Times]) -> Bool {
-  group.size == machines.size
-    and group.service == machines.sum(machine => machine.unload + machine.load)
-    and group.walking == machines.sum(machine => machine.walk)
-    and (every machine in machines { turnaround(machine) <= group.slowest })
-    and if machines.size == 0 {
-      group.slowest == 0
+  members = machines[..group.size]
+  group.service == members.sum(machine => machine.unload + machine.load)
+    and group.route == machines.sum(machine => machine.walk)
+    and (every machine in members { turnaround(machine) <= group.slowest })
+    and if members.last() is some(last) {
+      group.way_out == members[..members.size - 1].sum(machine => machine.walk)
+        and group.next_walk == last.walk
+        and any machine in members { turnaround(machine) == group.slowest }
     } else {
-      any machine in machines { turnaround(machine) == group.slowest }
+      group.way_out == 0 and group.next_walk == 0 and group.slowest == 0
     }
 }

@@ -21,13 +21,14 @@ test "a cycle may be as long as the largest Int, and no longer" {
 }
 
 test "the group ends where the tender would fall behind" {
-  // Each lathe takes 120 of the tender's time, so five fill the cycle exactly.
-  expect largest_cycle([lathe; 9]) == Cycle { time: 600, waits: [0, 0, 0, 0, 0], idle: 0 }
+  // In a whole ring each lathe takes 120 of the tender's time, so five fill the cycle exactly.
+  expect largest_cycle([lathe; 5]) == Cycle { time: 600, waits: [0, 0, 0, 0, 0], idle: 0 }
+  expect largest_cycle([lathe; 9]) == Cycle { time: 600, waits: [0, 0, 0, 0], idle: 80 }
 }
 
 test "one tenth too many leaves a machine out" {
   cycle = largest_cycle([lathe, lathe, lathe, lathe, Times { ..lathe, walk: 21 }])
-  expect cycle == Cycle { time: 600, waits: [0, 0, 0, 0], idle: 120 }
+  expect cycle == Cycle { time: 600, waits: [0, 0, 0, 0], idle: 99 }
 }
 
 test "a slow machine makes room for one that didn't fit before it" {
@@ -38,8 +39,12 @@ test "a slow machine makes room for one that didn't fit before it" {
 }
 
 test "a machine that doesn't fit isn't skipped for one that would" {
-  far = Times { ..drill, walk: 9000 }
-  expect largest_cycle([lathe, far, drill]).machine_count() == 1
+  bench = Times { load: 250, unload: 250, run: 0, walk: 0 }
+  expect largest_cycle([lathe, bench, drill]).machine_count() == 1
+}
+
+test "a long walk leaves out the machine that it leads to" {
+  expect largest_cycle([lathe, Times { ..drill, walk: 9000 }, drill]).machine_count() == 2
 }
 
 test "machines that never run unattended get a tender each" {
@@ -50,5 +55,9 @@ test "machines that never run unattended get a tender each" {
 test "huge times outside the group don't spoil its answer" {
   most = Int.max_value()
   huge = Times { load: most, unload: most, run: most, walk: most }
-  expect largest_cycle([lathe, huge, huge]) == Cycle { time: 600, waits: [0], idle: 500 }
+  expect largest_cycle([Times { ..lathe, walk: most }, huge, huge])
+    == Cycle { time: 600, waits: [0], idle: 500 }
+
+  // Beside the lathe, a huge machine is in the group, and it's the cycle that's too long.
+  expect largest_cycle([lathe, huge, huge]) fails CycleTooLong {}
 }

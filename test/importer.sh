@@ -19,7 +19,7 @@ const lathe = Times { load: 60, unload: 40, run: 500, walk: 20 }
 fn plan_lathes(count: Size) -> Cycle { tending.plan(List.filled(count, lathe), times => times) }
 
 test "two plans can be compared" {
-  expect plan_lathes(5) == plan_lathes(9)
+  expect plan_lathes(6) == plan_lathes(9)
   expect plan_lathes(4) != plan_lathes(5)
 }
 

@@ -44,7 +44,7 @@ OnlyLathes is Routing {
 
 test "each machine is looked up once, in walking order" with Routing = OnlyLathes {} {
   machines = [7, 3, 9, 1, 8, 2, 5]
-  expect tending.plan(machines, machine => Routing.times(machine)).machine_count() == 5
+  expect tending.plan(machines, machine => Routing.times(machine)).machine_count() == 4
   expect Routing.times.calls.map(call => call.args.machine) == machines
 }
 
@@ -95,7 +95,7 @@ test "a lookup can read files, and a missing one fails the plan"
 }
 
 test "a million machines can make one group" {
-  machine = Times { load: 1, unload: 1, run: 2_999_998, walk: 1 }
+  machine = Times { load: 1, unload: 1, run: 2_999_999, walk: 1 }
   cycle = tending.plan(List.filled(1_000_001, machine), times => times)
-  expect cycle.machine_count() == 1_000_000 and cycle.time == 3_000_000 and cycle.idle == 0
+  expect cycle.machine_count() == 1_000_000 and cycle.time == 3_000_001 and cycle.idle == 0
 }

@@ -113,11 +113,23 @@ test "every small cell runs as planned" {
   }
 }
 
-test "identical machines follow the textbook formula" {
+test "a whole ring of identical machines follows the textbook formula" {
   for run in 0..=400 {
     machine = Times { load: 7, unload: 5, run, walk: 3 }
+    for size in 1..=40 {
+      cycle = tending.plan(List.filled(size, machine), times => times)
+      expect (cycle.machine_count() == size) == (size <= max(1, (12 + run) / (12 + 3)))
+      expect cycle.time == 12 + run
+    }
+  }
+}
+
+test "part of a ring of identical machines is as large as the better way back allows" {
+  for run in 0..=400 {
+    machine = Times { load: 7, unload: 5, run, walk: 3 }
+    retracing = 1 + run / (12 + 2 * 3)
+    going_onward = (12 + run - 40 * 3) / 12
     cycle = tending.plan([machine; 40], times => times)
-    expect cycle.machine_count() == max(1, (12 + run) / (12 + 3))
-    expect cycle.time == 12 + run
+    expect cycle.machine_count() == max(retracing, going_onward)
   }
 }
