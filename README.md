@@ -2,6 +2,7 @@
 
 A Stet package that works out how many machines one robot or operator, the *tender*, can serve.
 Give it the machines in walking order and a lookup for their times, in whole tenths of a second.
+It isn't meant for web pages.
 
 Add it to your program with `stet add PATH/TO/THIS/FOLDER plant/tending`, and then:
 
@@ -32,8 +33,8 @@ That prints `2 600 [300, 0] 395`. demo/main.stet is another program to start fro
 | `idle` | How long the tender neither works nor walks in a round. |
 
 - A machine can be a name, a number or a record of yours. The lookup is asked about every machine
-  once, in order. It may read a table, a file or a `readonly` port, but can't change them. Outside a
-  web page it can't send a request, even a GET, so fetch remote times into a table first.
+  once, in order. It may read a table, a file or a `readonly` port, but can't change them. It can't
+  send a request, even a GET, so fetch remote times into a table first.
 - If the lookup fails, `plan` asks about no more machines, and fails in the same way. Its only
   failure of its own is `CycleTooLong`, for a cycle that's more than an Int can hold.
 - A time can't be negative, and building a `Times` from a negative number panics. Convert a number
@@ -48,6 +49,10 @@ unload + load + run in the group. The tender *keeps up* if its work and walking 
 the group is the most machines, from the first on, that it keeps up with. So a faster machine waits
 for the slowest, but the tender never holds up the cell. Waits and idle time are those of a cell
 that has settled into its rhythm, and not of its first rounds.
+
+The group is the largest that fits, even if a smaller one doesn't. Of a hundred of the example's
+drills it takes three, but with a one-hour machine behind them it takes all 101, and each drill
+waits 59.5 minutes.
 
 The list is a closed route: each machine's `walk` leads to the next in the list, and the last one's
 leads back to the first. In each round the tender goes out from the group's first machine to its
@@ -68,12 +73,14 @@ For any list of times:
 
 - No machine's wait is negative. A tender that starts a round every `time` tenths never reaches a
   running machine, and each machine has stood for just the wait that's reported.
-- The tender's work, walking and idle time add up to the cycle, and no shorter cycle would work.
+- A tender that walks out to the group's last machine, and back to its first by the shorter way,
+  keeps to the cycle and is free for exactly the idle time. No shorter cycle would work.
 - The tender keeps up with the group, so some machine never waits. The group has at least one
   machine, unless the list is empty.
 - Any cycle that took in the next machine would be longer. With that machine or any more, every
-  machine would wait.
-- The calculation always ends and never panics, and only fails if the cycle is too long for an Int.
+  machine would wait, by either way back.
+- The calculation always ends and never panics, and only fails if the cycle is too long for an Int,
+  however much the walks add up to.
 
 `plan` gives that answer for the times that its lookup gives. This is proved for each kind of lookup
 below, and a lookup's failure is never swallowed or made up.
@@ -97,8 +104,9 @@ assume that memory doesn't run out, and take the walks as they're described abov
 ## What's checked in other ways
 
 - The compiler refuses a lookup that changes a table, a port or a file, and a caller that alters a
-  `Cycle` or makes one up. Scripts in test/ try each. On a web page, Stet's `readonly` is weaker, and
-  doesn't stop a lookup from changing the page's state, even its routing data, or sending a request.
+  `Cycle` or makes one up. Scripts in test/ try each. Don't use the package on a web page, where
+  Stet's `readonly` is weaker, and doesn't stop a lookup from changing the page's state, even its
+  routing data, or sending a request.
 - A time is checked at run time as it goes into a `Times`, unless the compiler can see that it isn't
   negative.
 
