@@ -63,7 +63,7 @@ pub fn plan<Machine, E>(machines: [Machine], lookup: readonly fn(Machine) -> Tim
 fn Times.own_cycle(self) -> i128 { i128(@unload) + @load + @run }
 
 // What a group of machines asks of its tender. The sums are wide enough for any list of any times.
-type Group {
+type Totals {
   size: Size = 0,
   service: i128 = 0,
   way_out: i128 = 0,      // The walk from its first machine to its last.
@@ -72,7 +72,7 @@ type Group {
   slowest: i128 = 0,
 }
 
-fn Group.add(edit self, machine: Times) {
+fn Totals.add(edit self, machine: Times) {
   @size += 1
   @service += i128(machine.unload) + machine.load
   @way_out += @next_walk
@@ -81,21 +81,29 @@ fn Group.add(edit self, machine: Times) {
 }
 
 // The tender retraces its steps, or walks the rest of the route if that's shorter.
-fn Group.way_back(self) -> i128 { min(@way_out, @route - @way_out) }
+fn Totals.way_back(self) -> i128 { min(@way_out, @route - @way_out) }
 
 // The tender's work and walking in one round.
-fn Group.busy(self) -> i128 { @service + @way_out + @way_back() }
+fn Totals.busy(self) -> i128 { @service + @way_out + @way_back() }
 
 // Whether the tender gets round in the time that the slowest machine takes.
-fn Group.fits(self) -> Bool { @busy() <= @slowest }
+fn Totals.fits(self) -> Bool { @busy() <= @slowest }
+
+// The round of the group with these members, if it takes this long.
+fn Totals.cycle(self, members: [Times], time: Tenths) -> Cycle {
+  waits = members.map(machine => Tenths(Int(time - machine.own_cycle())))
+  Cycle { time, waits, idle: Int(time - @busy()) }
+}
+
+// The walk round all the machines.
+fn route_length(machines: [Times]) -> i128 { machines.sum(machine => i128(machine.walk)) }
 
 // A group that doesn't fit may fit again once a slower machine joins, so this tries every size.
-fn largest_group(machines: [Times]) -> Group {
+fn largest_group(machines: [Times]) -> Totals {
   claim is_largest_group(result.size, machines)
   claim sums_up(result, machines)
 
-  route = machines.sum(machine => i128(machine.walk))
-  var group = Group { route }, largest = group
+  var group = Totals { route: route_length(machines) }, largest = group
   for at, machine in machines {
     invariant group.size == at and sums_up(group, machines)
 
@@ -117,8 +125,7 @@ fn largest_cycle(machines: [Times]) -> Cycle fails CycleTooLong {
 
   group = largest_group(machines)
   time = Int.of(group.slowest) else fail CycleTooLong {}
-  waits = machines[..group.size].map(machine => Tenths(Int(time - machine.own_cycle())))
-  Cycle { time, waits, idle: Int(time - group.busy()) }
+  group.cycle(machines[..group.size], time)
 }
 
 // The claims above are written in terms of these definitions, which call none of the code.
@@ -190,7 +197,7 @@ pub spec fn is_too_long(machines: [Times]) -> Bool {
 }
 
 // The group's totals are those of its machines, which are the first of these.
-spec fn sums_up(group: Group, machines: [Times]) -> Bool {
+spec fn sums_up(group: Totals, machines: [Times]) -> Bool {
   members = machines[..group.size]
   group.service == members.sum(machine => machine.unload + machine.load)
     and group.route == machines.sum(machine => machine.walk)
