@@ -1,10 +1,13 @@
-// Works out how many machines one robot or operator, the tender, can serve.
+// Works out how many machines one robot or operator, the tender, can serve. staffing.stet splits a
+// whole line among several tenders.
 //
 // The tender goes round a group of machines in order. At each one it unloads the finished part,
 // loads the next and walks on, while the machine runs unattended. From the last, it returns to the
 // first by the shorter way: back over its steps, or onward round the route.
 
 pub module
+
+part staffing
 
 must not panic
 
@@ -30,7 +33,7 @@ pub type Cycle {
 
 Cycle is Equal
 
-// The group is this many machines from the start of the walking order.
+// How many machines are in the group. A plan's are the first ones in the list.
 pub fn Cycle.machine_count(self) -> Size { @waits.size }
 
 // The cycle's time is more than an Int can hold.
