@@ -27,6 +27,18 @@ pub type Group {
 
 Group is Equal
 
+// Some machines take longer than the takt to unload, load and run, so no crew could meet it.
+pub data TaktTooShort {
+  // The place of every such machine in the list, counted from 0, in order.
+  places: List<Size>,
+}
+
+TaktTooShort is Shown {
+  fn text(self) -> Text {
+    "the takt is too short for the machines at these places, counted from 0: {@places}"
+  }
+}
+
 // A number of tenders.
 pub type Crew = Int where it >= 0
 
@@ -35,6 +47,18 @@ pub data NoCrew {}
 
 NoCrew is Shown {
   fn text(self) -> Text { "a crew of 0 can't tend any machines" }
+}
+
+// Returns the fewest tenders whose pace is within the takt, at the shortest pace that they can
+// keep.
+//
+// The machines and the lookup are as for `plan`.
+pub fn staff_to_takt<Machine, E>(
+  machines: [Machine],
+  takt: Tenths,
+  lookup: readonly fn(Machine) -> Times fails E,
+) -> Staffing fails E | TaktTooShort {
+  smallest_staffing(machines.map(lookup), takt)
 }
 
 // Returns the shortest pace that the crew can keep, with the fewest of its tenders that keep it.
@@ -48,17 +72,39 @@ pub fn staff_with_crew<Machine, E>(
   fastest_staffing(machines.map(lookup), crew)
 }
 
+fn smallest_staffing(machines: [Times], takt: Tenths) -> Staffing fails TaktTooShort {
+  // A tender for each machine would meet the takt, unless a machine is too slow by itself.
+  fewest = split(machines, machines.size, takt)
+    else fail TaktTooShort { places: slower_than(machines, takt) }
+
+  staffing_of(machines, fastest_split(machines, fewest.size - 1, fewest, takt))
+}
+
+fn slower_than(machines: [Times], takt: Tenths) -> List<Size> {
+  var places = List<Size>()
+  for at, machine in machines {
+    if machine.own_cycle() > takt { places.push(at) }
+  }
+
+  places
+}
+
 fn fastest_staffing(machines: [Times], crew: Crew) -> Staffing fails NoCrew | CycleTooLong {
   if crew == 0 and not machines.is_empty() { fail NoCrew {} }
 
-  bounds = fastest_split(machines, crew, Int.max_value()) else fail CycleTooLong {}
-  staffing_of(machines, bounds)
+  longest = Int.max_value()
+  fewest = split(machines, crew, longest) else fail CycleTooLong {}
+  staffing_of(machines, fastest_split(machines, crew, fewest, longest))
 }
 
-// Returns the split with the shortest pace that the crew can keep, unless that's over the limit.
-fn fastest_split(machines: [Times], crew: Crew, limit: Tenths) -> List<Size>? {
-  var best = try split(machines, crew, limit)
-  var low = 0, high = limit
+// Returns the split with the shortest pace that the crew can keep, given its split at some pace.
+fn fastest_split(
+  machines: [Times],
+  crew: Crew,
+  take known: List<Size>,
+  known_pace: Tenths,
+) -> List<Size> {
+  var best = known, low = 0, high = known_pace
   while low < high {
     pace = low + (high - low) / 2
     if split(machines, crew, pace) is some(bounds) {

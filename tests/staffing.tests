@@ -1,11 +1,15 @@
 // Staffing a whole line, as a planner meets it.
-import tending { CycleTooLong, NoCrew, Staffing, Times }
+import tending { CycleTooLong, NoCrew, Staffing, TaktTooShort, Times }
 
 const lathe = Times { load: 60, unload: 40, run: 500, walk: 20 }
 const drill = Times { load: 30, unload: 20, run: 250, walk: 35 }
 const most = Int.max_value()
 
 fn lathes(walks: [Int]) -> List<Times> { walks.map(walk => Times { ..lathe, walk }) }
+
+fn to_takt(machines: [Times], takt: Int) -> Staffing {
+  tending.staff_to_takt(machines, takt, times => times)
+}
 
 fn with_crew(machines: [Times], crew: Int) -> Staffing {
   tending.staff_with_crew(machines, crew, times => times)
@@ -64,4 +68,66 @@ test "no machines need no crew" {
 test "a crew of 0 fails, even where any other crew's cycle would be too long" {
   expect with_crew([each(lathe, Times { ..lathe, run: most })], 0) fails NoCrew {}
   expect "{NoCrew {}}" == "a crew of 0 can't tend any machines"
+}
+
+test "a takt gets the fewest tenders that meet it, and their cycles aren't stretched to it" {
+  expect summary(to_takt([lathe; 12], each(900, 800)))
+    == (2, 800, [(0, 800, [200; 6], 0), (6, 800, [200; 6], 0)])
+  expect summary(to_takt([lathe; 12], 799))
+    == (3, 600, [(0, 600, [0; 4], 80), (4, 600, [0; 4], 80), (8, 600, [0; 4], 80)])
+}
+
+test "a takt gets the same staffing as the smallest crew that meets it" {
+  (takt, crew) = each((1080, 1), (1079, 2), (600, 3))
+  expect to_takt([lathe; 9], takt) == with_crew([lathe; 9], crew)
+}
+
+test "a later group's way back can be onward, past the machines before it" {
+  // The second tender's way out is 250, and its way back is 60.
+  expect summary(to_takt(lathes([10, 10, 10, 10, 10, 250, 10]), 600))
+    == (2, 600, [(0, 600, [0; 5], 20), (5, 600, [0; 2], 90)])
+}
+
+test "a group's cycle isn't stretched to another group's" {
+  machines = [lathe, lathe, lathe, lathe, drill, drill, drill]
+  expect summary(to_takt(machines, 700)) == (2, 600, [(0, 600, [0; 4], 80), (4, 300, [0; 3], 10)])
+  expect with_crew(machines, 1).pace == 735
+}
+
+const mixed = [drill, lathe, drill, Times { ..lathe, run: 700 }]
+
+test "a takt that's too short lists every machine that can't meet it" {
+  expect to_takt(mixed, 599) fails TaktTooShort { places: [1, 3] }
+  expect to_takt(mixed, 600) fails TaktTooShort { places: [3] }
+  expect summary(to_takt(mixed, 800)) == (1, 800, [(0, 800, [500, 200, 500, 0], 390)])
+
+  expect "{TaktTooShort { places: [1, 3] }}"
+    == "the takt is too short for the machines at these places, counted from 0: [1, 3]"
+}
+
+test "huge walks don't fail a takt, and a huge machine is just too slow for it" {
+  expect summary(to_takt(lathes([most, most]), most))
+    == (2, 600, [(0, 600, [0], 500), (1, 600, [0], 500)])
+
+  huge = Times { load: most, unload: most, run: most, walk: most }
+  expect to_takt([lathe, huge], most) fails TaktTooShort { places: [1] }
+}
+
+test "no machines meet any takt" {
+  expect summary(to_takt([], each(0, 600, most))) == (0, 0, [])
+}
+
+test "starting a ring elsewhere can save a tender" {
+  expect to_takt(lathes([500, 20, 500, 20]), 600).tender_count() == 3
+  expect to_takt(lathes([20, 500, 20, 500]), 600).tender_count() == 2
+}
+
+data NoRouting { machine: Int }
+
+fn look_up(machine: Int) -> Times { mixed.get(machine) else fail NoRouting { machine } }
+
+test "a lookup's failure comes before any other" {
+  machines = [0, 1, 2, 3, 4]
+  expect tending.staff_to_takt(machines, 599, look_up) fails NoRouting { machine: 4 }
+  expect tending.staff_with_crew(machines, 0, look_up) fails NoRouting { machine: 4 }
 }
