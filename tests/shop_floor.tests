@@ -1,5 +1,5 @@
 // Compares the package with a tender who is timed on a simulated shop floor, and knows no formula.
-import tending { Times }
+import tending { Staffing, TaktTooShort, Times }
 
 data Round { time: Int, waits: List<Int>, idle: Int }
 
@@ -131,5 +131,91 @@ test "part of a ring of identical machines is as large as the better way back al
     going_onward = (12 + run - 40 * 3) / 12
     cycle = tending.plan([machine; 40], times => times)
     expect cycle.machine_count() == max(retracing, going_onward)
+  }
+}
+
+// One way to share a line: each tender's first place, and the round that it settles into.
+data Split { firsts: List<Int> = [], rounds: List<Round> = [] }
+
+fn Split.pace(self) -> Int { @rounds.map(round => round.time).max() else 0 }
+
+fn Split.of(staffing: Staffing) -> Split {
+  Split {
+    firsts: staffing.groups.map(group => group.first),
+    rounds: staffing.groups.map(group => Round {
+      time: group.cycle.time,
+      waits: group.cycle.waits,
+      idle: group.cycle.idle,
+    }),
+  }
+}
+
+// Times every split of the machines from this place on. Those with a larger first group come first,
+// then those with a larger second, and so on.
+fn all_splits(machines: [Times], first: Int) -> List<Split> {
+  if first == machines.size { return [Split {}] }
+
+  route = machines[first..] + machines[..first]
+  var splits = List<Split>()
+  for end in reverse first + 1..=machines.size {
+    round = best_round(route, end - first)
+    for rest in all_splits(machines, end) {
+      splits.push(Split { firsts: [first] + rest.firsts, rounds: [round] + rest.rounds })
+    }
+  }
+
+  splits
+}
+
+// Tries every crew, and every takt at which the answer could change.
+fn expect_best_of_all_splits(machines: [Times]) {
+  splits = all_splits(machines, 0)
+  for crew in 1..=machines.size + 1 {
+    staffing = tending.staff_with_crew(machines, crew, times => times)
+    allowed = splits.filter(split => split.firsts.size <= crew)
+    expect Split.of(staffing) == allowed.min_by(split => (split.pace(), split.firsts.size))
+    expect staffing.pace == Split.of(staffing).pace()
+  }
+
+  for takt in Set.of(splits.flat_map(split => [split.pace(), max(split.pace() - 1, 0)])) {
+    allowed = splits.filter(split => split.pace() <= takt)
+    if allowed.min_by(split => (split.firsts.size, split.pace())) is some(best) {
+      staffing = tending.staff_to_takt(machines, takt, times => times)
+      expect Split.of(staffing) == best and staffing.pace == best.pace()
+    } else {
+      places = List
+        .filled_by(machines.size, at => at)
+        .filter(at => best_round(machines[at..], 1).time > takt)
+      expect tending.staff_to_takt(machines, takt, times => times) fails TaktTooShort(problem)
+        and problem.places == places
+    }
+  }
+}
+
+// The number of splits doubles with each machine, so these lines are short.
+type Line = List<(u8, u8, u8, u8)> where it.size <= 8
+
+test "a generated line gets the best of all its splits" (drawn: Line) {
+  expect_best_of_all_splits(drawn.map(((load, unload, run, walk)) => Times {
+    load,
+    unload,
+    run: Int(run) * 4,
+    walk,
+  }))
+}
+
+// These are full of ties, and a long walk makes the way onward the shorter one.
+test "every small line gets the best of all its splits" {
+  var kinds = List<Times>()
+  for (load, run) in [(0, 0), (1, 0), (1, 3)] {
+    for walk in [0, 1, 4] { kinds.push(Times { load, unload: 0, run, walk }) }
+  }
+
+  for first in kinds {
+    for second in kinds {
+      for third in kinds {
+        for fourth in kinds { expect_best_of_all_splits([first, second, third, fourth]) }
+      }
+    }
   }
 }
