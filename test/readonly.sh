@@ -6,7 +6,7 @@ mkdir -p tmp
 folder=$(mktemp -d tmp/readonly.XXXXXX)
 trap 'rm -r "$folder"' EXIT
 
-# Checks a program whose lookup begins with the given statement.
+# Checks a program that passes $call a lookup which begins with the given statement.
 check_lookup() {
   cat > "$folder/main.stet" <<END
 import io
@@ -28,7 +28,7 @@ Store is Routing {
 fn main() {
   var times = Times { load: 1, unload: 1, run: 5, walk: 1 }
   with Routing = Store {} {
-    _ = tending.plan([1, 2], _ => {
+    _ = tending.$call, _ => {
       $1
       times
     })
@@ -39,18 +39,20 @@ END
 }
 
 accepts() {
-  check_lookup "$1" || { echo "refused: $1"; cat "$folder/report"; exit 1; }
+  check_lookup "$1" || { echo "$call refused: $1"; cat "$folder/report"; exit 1; }
 }
 
 refuses() {
-  if check_lookup "$1"; then echo "accepted: $1"; exit 1; fi
+  if check_lookup "$1"; then echo "$call accepted: $1"; exit 1; fi
   grep -q "error: $2:" "$folder/report" || { echo "not $2: $1"; cat "$folder/report"; exit 1; }
 }
 
-accepts '_ = times.run'
-accepts '_ = Routing.run_time()'
-accepts '_ = io.read("routing.csv")'
-refuses 'times.run = 0' capture-edited
-refuses 'Routing.set_run_time(0)' effect-not-allowed
-refuses 'io.save("routing.csv", "")' effect-not-allowed
-refuses '_ = web.get_text("/times")' effect-not-allowed
+for call in 'plan([1, 2]' 'staff_to_takt([1, 2], 600' 'staff_with_crew([1, 2], 1'; do
+  accepts '_ = times.run'
+  accepts '_ = Routing.run_time()'
+  accepts '_ = io.read("routing.csv")'
+  refuses 'times.run = 0' capture-edited
+  refuses 'Routing.set_run_time(0)' effect-not-allowed
+  refuses 'io.save("routing.csv", "")' effect-not-allowed
+  refuses '_ = web.get_text("/times")' effect-not-allowed
+done

@@ -1,7 +1,7 @@
 // Lookups of the kinds that a planning tool would pass, through the package's public names alone.
 import io
 import system { FakeDisk }
-import tending { Times }
+import tending { Staffing, Times }
 
 const lathe = Times { load: 60, unload: 40, run: 500, walk: 20 }
 const drill = Times { load: 30, unload: 20, run: 250, walk: 35 }
@@ -98,4 +98,30 @@ test "a million machines can make one group" {
   machine = Times { load: 1, unload: 1, run: 2_999_999, walk: 1 }
   cycle = tending.plan(List.filled(1_000_001, machine), times => times)
   expect cycle.machine_count() == 1_000_000 and cycle.time == 3_000_001 and cycle.idle == 0
+}
+
+type Goal = takt | crew
+
+// Either goal takes two tenders for seven lathes.
+fn staff<E>(goal: Goal, machines: [Int], lookup: readonly fn(Int) -> Times fails E) -> Staffing {
+  match goal {
+    :takt => tending.staff_to_takt(machines, 600, lookup)
+    :crew => tending.staff_with_crew(machines, 2, lookup)
+  }
+}
+
+test "a staffing looks each machine up once, in walking order" with Routing = OnlyLathes {} {
+  machines = [7, 3, 9, 1, 8, 2, 5]
+  expect staff(each(Goal.all), machines, machine => Routing.times(machine)).tender_count() == 2
+  expect Routing.times.calls.map(call => call.args.machine) == machines
+}
+
+test "a staffing looks no machine up after a failure" with Routing = OnlyLathes {} {
+  expect staff(each(Goal.all), [7, 3, 9], machine => {
+    times = Routing.times(machine)
+    if machine == 3 { fail NoRouting { machine: "3" } }
+    times
+  }) fails NoRouting { machine: "3" }
+
+  expect Routing.times.calls.map(call => call.args.machine) == [7, 3]
 }

@@ -83,3 +83,30 @@ test "a caller can tell CycleTooLong from its lookup's failure, and show its mes
 test "a missing machine is reported even if the cycle would be too long" {
   expect report(["kiln", "saw"]) == "no routing for saw"
 }
+
+test "a negative takt panics, even with no machines" {
+  machines = List.filled(each(0, 1), lathe)
+  takt = each(-1, Int.min_value())
+
+  sim.allow_panics(1)
+  expect tasks.isolated(
+    () => tending.staff_to_takt(machines, takt, times => times)
+  ) fails tasks.StopReport { reason: :panic, .. }
+}
+
+test "a negative crew panics, even with no machines" {
+  machines = List.filled(each(0, 1), lathe)
+  crew = each(-1, Int.min_value())
+
+  sim.allow_panics(1)
+  expect tasks.isolated(
+    () => tending.staff_with_crew(machines, crew, times => times)
+  ) fails tasks.StopReport { reason: :panic, .. }
+}
+
+test "Crew.of returns none for a negative number, and keeps any other" {
+  expect tending.Crew.of(each(-1, Int.min_value())) is none
+
+  crew = each(0, 1, Int.max_value())
+  expect tending.Crew.of(crew) == crew
+}
