@@ -73,11 +73,11 @@ pub fn staff_with_crew<Machine, E>(
 }
 
 fn smallest_staffing(machines: [Times], takt: Tenths) -> Staffing fails TaktTooShort {
-  // A tender for each machine would meet the takt, unless a machine is too slow by itself.
-  fewest = split(machines, machines.size, takt)
-    else fail TaktTooShort { places: slower_than(machines, takt) }
+  places = slower_than(machines, takt)
+  if not places.is_empty() { fail TaktTooShort { places } }
 
-  staffing_of(machines, fastest_split(machines, fewest.size - 1, fewest, takt))
+  line = Line.new(machines)
+  line.staffing_at(line.shortest_pace(line.tenders_at(takt), takt))
 }
 
 fn slower_than(machines: [Times], takt: Tenths) -> List<Size> {
@@ -92,78 +92,81 @@ fn slower_than(machines: [Times], takt: Tenths) -> List<Size> {
 fn fastest_staffing(machines: [Times], crew: Crew) -> Staffing fails NoCrew | CycleTooLong {
   if crew == 0 and not machines.is_empty() { fail NoCrew {} }
 
+  line = Line.new(machines)
   longest = Int.max_value()
-  fewest = split(machines, crew, longest) else fail CycleTooLong {}
-  staffing_of(machines, fastest_split(machines, crew, fewest, longest))
+  if line.slowest > longest or line.tenders_at(longest) > crew { fail CycleTooLong {} }
+
+  line.staffing_at(line.shortest_pace(crew, longest))
 }
 
-// Returns the split with the shortest pace that the crew can keep, given its split at some pace.
-fn fastest_split(
+// The search tries up to 64 paces, so the machines' times are added up once, ahead of it.
+type Line {
   machines: [Times],
-  crew: Crew,
-  take known: List<Size>,
-  known_pace: Tenths,
-) -> List<Size> {
-  var best = known, low = 0, high = known_pace
-  while low < high {
-    pace = low + (high - low) / 2
-    if split(machines, crew, pace) is some(bounds) {
-      best = bounds
-      high = pace
-    } else {
-      low = pace + 1
-    }
+  service_before: List<i128>,  // For each place in the list, and for its end.
+  walk_before: List<i128>,
+  route: i128,
+  slowest: i128,
+}
+
+fn Line.new(machines: [Times]) -> Line {
+  var service_before: List<i128> = [0], walk_before: List<i128> = [0], slowest: i128 = 0
+  for at, machine in machines {
+    service_before.push(service_before[at] + machine.unload + machine.load)
+    walk_before.push(walk_before[at] + machine.walk)
+    slowest = max(slowest, machine.own_cycle())
   }
 
-  best
+  Line { machines, service_before, walk_before, route: route_length(machines), slowest }
 }
 
-// Gives each tender in turn as many machines as it can serve at this pace. Returns the split's
-// bounds, which are the place where each group starts and then the end of the list, or none if the
-// crew can't keep the pace.
-fn split(machines: [Times], crew: Crew, pace: Tenths) -> List<Size>? {
-  route = route_length(machines)
-  var bounds: List<Size> = [0], first = 0
-  while first < machines.size {
-    size = most_within(machines[first..], route, pace)
-    if size == 0 or bounds.size > crew { return none }
+// The work and walking of a tender who serves the machines from `first` up to `end`.
+fn Line.busy(self, first: Size, end: Size) -> i128 {
+  service = @service_before[end] - @service_before[first]
+  way_out = @walk_before[end - 1] - @walk_before[first]
+  Totals { service, way_out, route: @route }.busy()
+}
 
-    first += size
-    bounds.push(first)
+// Gives each tender in turn as many machines as it can serve, at a pace that every machine can
+// keep. Returns the place where each group starts, and then the end of the list.
+fn Line.split(self, pace: Tenths) -> List<Size> {
+  var bounds: List<Size> = [0], first = 0
+  for end in 1..=@machines.size {
+    if end == @machines.size or @busy(first, end + 1) > pace {
+      bounds.push(end)
+      first = end
+    }
   }
 
   bounds
 }
 
-// How many of these machines, from the first on, one tender can serve at this pace.
-fn most_within(machines: [Times], route: i128, pace: Tenths) -> Size {
-  var group = Totals { route }
-  for at, machine in machines {
-    group.add(machine)
-    if group.cycle_time() > pace { return at }
+fn Line.tenders_at(self, pace: Tenths) -> Size { @split(pace).size - 1 }
+
+// Returns the shortest pace that the crew can keep, given one that it can.
+fn Line.shortest_pace(self, crew: Crew, known_pace: Tenths) -> Tenths {
+  var low = Int(@slowest), high = known_pace
+  while low < high {
+    pace = low + (high - low) / 2
+    if @tenders_at(pace) <= crew { high = pace } else { low = pace + 1 }
   }
 
-  machines.size
+  high
 }
 
-// In a staffing, either the slowest machine or the tender may set a group's time.
-fn Totals.cycle_time(self) -> i128 { max(@slowest, @busy()) }
-
-fn staffing_of(machines: [Times], bounds: [Size]) -> Staffing {
-  route = route_length(machines)
-  var groups = List<Group>(), pace = 0
+fn Line.staffing_at(self, pace: Tenths) -> Staffing {
+  bounds = @split(pace)
+  var groups = List<Group>()
   for at in 1..bounds.size {
     first = bounds[at - 1]
-    cycle = cycle_of(machines[first..bounds[at]], route)
-    pace = max(pace, cycle.time)
-    groups.push(Group { first, cycle })
+    groups.push(Group { first, cycle: cycle_of(@machines[first..bounds[at]], @route) })
   }
 
   Staffing { pace, groups }
 }
 
+// Either the slowest machine or the tender sets a group's time.
 fn cycle_of(members: [Times], route: i128) -> Cycle {
   var group = Totals { route }
   for machine in members { group.add(machine) }
-  group.cycle(members, Int(group.cycle_time()))
+  group.cycle(members, Int(max(group.slowest, group.busy())))
 }
