@@ -7,7 +7,7 @@
 
 pub module
 
-part staffing
+part staffing, proofs/splits
 
 must not panic
 
@@ -92,10 +92,12 @@ fn Totals.busy(self) -> i128 { @service + @way_out + @way_back() }
 // Whether the tender gets round in the time that the slowest machine takes.
 fn Totals.fits(self) -> Bool { @busy() <= @slowest }
 
-// The round of the group with these members, if it takes this long.
-fn Totals.cycle(self, members: [Times], time: Tenths) -> Cycle {
+// A round of these machines that takes `time`, of which the tender works and walks for `busy`.
+fn Cycle.of(members: [Times], busy: i128, time: Tenths) -> Cycle {
+  proved require 0 <= busy <= time and every machine in members { turnaround(machine) <= time }
+
   waits = members.map(machine => Tenths(Int(time - machine.own_cycle())))
-  Cycle { time, waits, idle: Int(time - @busy()) }
+  Cycle { time, waits, idle: Int(time - busy) }
 }
 
 // The walk round all the machines.
@@ -128,7 +130,7 @@ fn largest_cycle(machines: [Times]) -> Cycle fails CycleTooLong {
 
   group = largest_group(machines)
   time = Int.of(group.slowest) else fail CycleTooLong {}
-  group.cycle(machines[..group.size], time)
+  Cycle.of(machines[..group.size], group.busy(), time)
 }
 
 // The claims above are written in terms of these definitions, which call none of the code.
