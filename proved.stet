@@ -1,6 +1,6 @@
-// The harms that a plan must never do, worded from the shop floor and not by the package's own
-// definitions. This file is only here for its proofs, and the package's users can't import it.
-import ./tending { Cycle, Times }
+// The harms that a plan or a staffing must never do, worded from the shop floor and not by the
+// package's own definitions. This file is only here for its proofs, and users can't import it.
+import ./tending { Cycle, Staffing, Times }
 
 // How long the tender takes to serve these machines and to walk on from each.
 spec fn time_to_pass(machines: [Times]) -> Int {
@@ -203,4 +203,155 @@ pub fn plan_from_port(machines: [Str]) -> Cycle uses Routing {
   }
 
   tending.plan(machines, machine => Routing.times(machine) else fail NoRouting { machine })
+}
+
+// The whole route, as it's met by a tender who starts at this place.
+spec fn route_from(machines: [Times], first: Int) -> [Times] {
+  machines[first..] + machines[..first]
+}
+
+spec fn tends(group: tending.Group, place: Int) -> Bool {
+  group.first <= place < group.first + group.cycle.waits.size
+}
+
+spec fn has_one_tender_each(staffing: Staffing, machines: [Times]) -> Bool {
+  groups = staffing.groups
+  (every place in 0..machines.size {
+    any group in groups { tends(group, place) }
+  })
+    and every later in 0..groups.size {
+      every earlier in 0..later {
+        groups[earlier].first + groups[earlier].cycle.waits.size <= groups[later].first
+      }
+    }
+}
+
+// The tender is back in time, and is free for just the idle time. Each machine has finished when
+// the tender comes back to it, and has stood for the wait that's reported.
+spec fn runs_as_reported(group: tending.Group, machines: [Times], round: Int) -> Bool {
+  cycle = group.cycle
+  if not 0 < cycle.waits.size <= machines.size - group.first { return false }
+
+  route = route_from(machines, group.first)
+  cycle.idle >= 0
+    and soonest_return(route, cycle.waits.size) + cycle.idle == cycle.time
+    and every at, wait in cycle.waits {
+      wait >= 0
+        and finish(route, cycle.time, round, at) + wait == arrival(route, cycle.time, round + 1, at)
+    }
+}
+
+// Whether a planner could cut the list at these bounds, and have each tender start a round this
+// often.
+spec fn is_workable_split(machines: [Times], bounds: [Size], time: Int) -> Bool {
+  time >= 0
+    and bounds.first() == 0
+    and bounds.last() == machines.size
+    and every at in 1..bounds.size {
+      bounds[at - 1] < bounds[at] <= machines.size
+        and is_workable(route_from(machines, bounds[at - 1]), bounds[at] - bounds[at - 1], time)
+    }
+}
+
+// The claims hold for any round, and for any other split and pace that someone might propose.
+pub fn takt_does_no_harm(
+  machines: [Times],
+  takt: tending.Tenths,
+  round: Size,
+  other: List<Size>,
+  other_pace: Int,
+) -> Staffing {
+  // A takt is only refused if nobody could meet it.
+  claim if is_workable_split(machines, other, takt) { succeeds }
+
+  claim if succeeds { has_one_tender_each(result, machines) }
+  claim if succeeds {
+    every group in result.groups {
+      runs_as_reported(group, machines, round) and group.cycle.time <= result.pace <= takt
+    }
+  }
+
+  // No tender is wasted, and nor is any time.
+  claim if succeeds and is_workable_split(machines, other, takt) {
+    other.size - 1 >= result.tender_count()
+  }
+
+  claim if succeeds
+      and is_workable_split(machines, other, other_pace)
+      and other.size - 1 <= result.tender_count() {
+    other_pace >= result.pace
+  }
+
+  proof workable_split_counts(machines, other, takt)
+  proof workable_split_counts(machines, other, other_pace)
+  staffing = tending.staff_to_takt(machines, takt, times => times)
+  proof staffing_runs(staffing, machines, round)
+  staffing
+}
+
+pub fn crew_does_no_harm(
+  machines: [Times],
+  crew: tending.Crew,
+  round: Size,
+  other: List<Size>,
+  other_pace: Int,
+) -> Staffing {
+  claim if succeeds {
+    has_one_tender_each(result, machines) and result.tender_count() <= crew
+  }
+
+  claim if succeeds {
+    every group in result.groups {
+      runs_as_reported(group, machines, round) and group.cycle.time <= result.pace
+    }
+  }
+
+  // A crew that could keep some pace isn't refused, and is given one that's as short.
+  claim if is_workable_split(machines, other, other_pace) and other.size - 1 <= crew {
+    succeeds and result.pace <= other_pace
+  }
+
+  // No tender is wasted.
+  claim if succeeds and is_workable_split(machines, other, result.pace) {
+    other.size - 1 >= result.tender_count()
+  }
+
+  proof workable_split_counts(machines, other, other_pace)
+  staffing = tending.staff_with_crew(machines, crew, times => times)
+  proof workable_split_counts(machines, other, staffing.pace)
+  proof staffing_runs(staffing, machines, round)
+  staffing
+}
+
+// The package and the timetable agree on how long a tender's round takes.
+proof fn same_round(machines: [Times], first: Int, size: Int) {
+  require 0 <= first < first + size <= machines.size
+  claim soonest_return(route_from(machines, first), size)
+    == tending.workload_between(machines, first, first + size)
+
+  route = route_from(machines, first)
+  prove route[..size] == machines[first..first + size]
+  prove route[size..] == machines[first + size..] + machines[..first]
+  prove soonest_return(route, size) == tending.workload(route[..size], route[size..])
+}
+
+proof fn staffing_runs(staffing: Staffing, machines: [Times], round: Int) {
+  require tending.is_staffing_of(staffing, machines)
+  claim has_one_tender_each(staffing, machines)
+  claim every group in staffing.groups { runs_as_reported(group, machines, round) } by {
+    same_round(machines, group.first, group.cycle.waits.size)
+  }
+}
+
+// A split that works on the timetable is among those that the package has to beat.
+proof fn workable_split_counts(machines: [Times], bounds: List<Size>, time: Int) {
+  claim if is_workable_split(machines, bounds, time) { tending.is_split(bounds, machines, time) }
+
+  if is_workable_split(machines, bounds, time) {
+    prove every at in 1..bounds.size {
+      tending.can_serve(machines, bounds[at - 1], bounds[at], time)
+    } by {
+      same_round(machines, bounds[at - 1], bounds[at] - bounds[at - 1])
+    }
+  }
 }
