@@ -355,3 +355,67 @@ proof fn workable_split_counts(machines: [Times], bounds: List<Size>, time: Int)
     }
   }
 }
+
+// Like those of `plan`, a staffing's claims are proved for the kinds of lookup that it's given.
+pub type Goal = takt(tending.Tenths) | crew(tending.Crew)
+
+fn staff<Machine, E>(
+  machines: [Machine],
+  goal: Goal,
+  lookup: readonly fn(Machine) -> Times fails E,
+) -> Staffing {
+  match goal {
+    :takt(takt) => tending.staff_to_takt(machines, takt, lookup)
+    :crew(crew) => tending.staff_with_crew(machines, crew, lookup)
+  }
+}
+
+pub fn staff_by_number(machines: [Int], goal: Goal, lookup: readonly fn(Int) -> Times) -> Staffing {
+  staff(machines, goal, lookup)
+}
+
+pub fn staff_by_name(
+  machines: [Str],
+  goal: Goal,
+  lookup: readonly fn(Str) -> Times fails NoRouting,
+) -> Staffing {
+  // The caller gets the lookup's first failure, as it was.
+  claim if fails NoRouting(problem) {
+    any at, machine in machines {
+      tending.finds_all(machines[..at], lookup) and lookup(machine) fails cause and cause == problem
+    }
+  }
+
+  staff(machines, goal, lookup)
+}
+
+pub fn staff_from_table(machines: [Str], goal: Goal, routing: Map<Text, Times>) -> Staffing {
+  // A machine that the table lacks comes before any other failure.
+  claim fails NoRouting(_) == any machine in machines { not routing.has(machine) }
+
+  claim never panics
+  claim terminates
+
+  staff(machines, goal, machine => routing.get(machine) else fail NoRouting { machine })
+}
+
+pub fn staff_from_port(machines: [Str], goal: Goal) -> Staffing uses Routing {
+  // Each machine is looked up once, in walking order.
+  claim if not fails NoRouting(_) {
+    Routing.times.calls.map(call => call.args.machine) == machines
+  }
+
+  // The lookups end at the first machine that isn't found, and the failure names that machine.
+  claim if fails NoRouting(problem) {
+    any at, machine in machines {
+      problem.machine == machine
+        and Routing.times.calls.map(call => call.args.machine) == machines[..=at]
+        and every call in Routing.times.calls[..at] { call.result is some(some(_)) }
+    }
+  }
+
+  // A machine that isn't found comes before any other failure.
+  claim fails NoRouting(_) == any call in Routing.times.calls { call.result is not some(some(_)) }
+
+  staff(machines, goal, machine => Routing.times(machine) else fail NoRouting { machine })
+}

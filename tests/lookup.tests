@@ -125,3 +125,16 @@ test "a staffing looks no machine up after a failure" with Routing = OnlyLathes 
 
   expect Routing.times.calls.map(call => call.args.machine) == [7, 3]
 }
+
+type SlowerByNumber {}
+
+SlowerByNumber is Routing {
+  fn times(self, machine: Int) -> Times { Times { ..lathe, run: 50 * machine } }
+}
+
+test "a staffing is for the times that a port gave" with Routing = SlowerByNumber {} {
+  goal = each(Goal.all)
+  machines = [7, 3, 9, 1, 8, 2, 5]
+  expect staff(goal, machines, machine => Routing.times(machine))
+    == staff(goal, machines, machine => SlowerByNumber {}.times(machine))
+}
