@@ -12,7 +12,7 @@ stet new . tool empty
 stet add "$package" plant/tending
 
 cat > src/main.stet <<'END'
-import plant/tending { Cycle, CycleTooLong, Times }
+import plant/tending { Cycle, CycleTooLong, NoCrew, Staffing, TaktTooShort, Times }
 
 const lathe = Times { load: 60, unload: 40, run: 500, walk: 20 }
 
@@ -25,6 +25,21 @@ test "two plans can be compared" {
 
 test "CycleTooLong prints its message" {
   expect "{CycleTooLong {}}" == "the cycle is too long to count in tenths of a second"
+}
+
+fn staff_lathes(crew: Int) -> Staffing { tending.staff_with_crew([lathe; 9], crew, times => times) }
+
+test "two staffings can be compared, and so can their groups" {
+  expect tending.staff_to_takt([lathe; 9], 1079, times => times) == staff_lathes(2)
+  expect staff_lathes(2) != staff_lathes(3)
+  expect staff_lathes(3).groups[0] == staff_lathes(50).groups[0]
+  expect staff_lathes(3).groups[0] != staff_lathes(3).groups[1]
+}
+
+test "a staffing's failures print their messages" {
+  expect "{NoCrew {}}" == "a crew of 0 can't tend any machines"
+  expect "{TaktTooShort { places: [1, 3] }}"
+    == "the takt is too short for the machines at these places, counted from 0: [1, 3]"
 }
 
 fn main() { Console.print("{plan_lathes(9).machine_count()}") }
