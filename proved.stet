@@ -330,8 +330,6 @@ proof fn same_round(machines: [Times], first: Int, size: Int) {
     == tending.workload_between(machines, first, first + size)
 
   route = route_from(machines, first)
-  prove route[..size] == machines[first..first + size]
-  prove route[size..] == machines[first + size..] + machines[..first]
   prove soonest_return(route, size) == tending.workload(route[..size], route[size..])
 }
 

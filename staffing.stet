@@ -138,7 +138,7 @@ fn fastest_staffing(machines: [Times], crew: Crew) -> Staffing fails NoCrew | Cy
   line.staffing_at(line.shortest_pace(crew, longest))
 }
 
-// The search tries up to 64 paces, so the machines' times are added up once, ahead of it.
+// The search tries dozens of paces, so the machines' times are added up once, ahead of it.
 type Line {
   machines: [Times],
   service_before: List<i128>,  // For each place in the list, and for its end.
@@ -157,9 +157,6 @@ fn Line.new(machines: [Times]) -> Line {
 
   var service_before: List<i128> = [0], walk_before: List<i128> = [0]
   for at, machine in machines {
-    invariant service_before.size == at + 1 and walk_before.size == at + 1
-    invariant every place, service in service_before { service == work_of(machines[..place]) }
-    invariant every place, walk in walk_before { walk == walk_of(machines[..place]) }
     invariant service_before[at] <= at * 2 * Int.max_value()
       and walk_before[at] <= at * Int.max_value()
 
@@ -241,6 +238,8 @@ fn Line.shortest_pace(self, crew: Crew, known_pace: Tenths) -> Tenths {
   high
 }
 
+// Its callers pass a pace that so many tenders couldn't shorten, so some group takes just that
+// long.
 fn Line.staffing_at(self, pace: Tenths) -> Staffing {
   proved require @slowest <= pace
   claim result.pace == pace

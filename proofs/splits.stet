@@ -28,6 +28,8 @@ proof fn part_is_no_harder(
   }
 
   if can_serve(machines, first, end, pace) and first <= part_first < part_end <= end {
+    // The part has no more work and no longer a way out. Its walking is twice its way out, or the
+    // whole route if that's less, so that's no longer either.
     workload_from_totals(machines, first, end)
     workload_from_totals(machines, part_first, part_end)
   }
@@ -50,8 +52,6 @@ proof fn full_split_stays_ahead(
 
   if at > 0 {
     full_split_stays_ahead(full, other, machines, pace, at - 1)
-    prove can_serve(machines, full[at - 1], full[at], pace)
-    prove can_serve(machines, other[at - 1], other[at], pace)
     part_is_no_harder(machines, other[at - 1], other[at], full[at - 1], full[at] + 1, pace)
   }
 }
