@@ -1,8 +1,17 @@
 # tending
 
-A Stet package that works out how many machines one robot or operator, the *tender*, can serve.
-Give it the machines in walking order and a lookup for their times, in whole tenths of a second.
-It isn't meant for web pages.
+A Stet package that works out how many machines one robot or operator, the *tender*, can serve, and
+how to staff a whole line. Give it the machines in walking order and a lookup for their times, in
+whole tenths of a second. It isn't meant for web pages.
+
+| Call | Use it to find |
+|-|-|
+| `plan` | The most machines, from the first on, that one tender can serve without holding them up. |
+| `staff_to_takt` | The fewest tenders for the whole line, when you know the longest cycle that meets demand. |
+| `staff_with_crew` | The shortest pace for the whole line, when you know how many tenders you have. |
+
+Don't staff a line by calling `plan` again on the remaining machines, since they aren't a closed
+route.
 
 Add it to your program with `stet add PATH/TO/THIS/FOLDER plant/tending`, and then:
 
@@ -42,7 +51,7 @@ That prints `2 600 [300, 0] 395`. demo/main.stet is another program to start fro
 - An empty list gives a group of no machines, and times of 0.
 - Two plans can be compared with `==`.
 
-## How the group is chosen
+## How a plan's group is chosen
 
 The tender unloads and loads each machine, and walks on while it runs. The cycle is the longest
 unload + load + run in the group. The tender *keeps up* if its work and walking fit within that, and
@@ -67,9 +76,64 @@ The package knows of no other shortcut, such as one across a ring, and it trusts
 walk. **If your machines stand in a straight line, give the line's whole length as the last one's
 walk.** A 0 there would promise a way back that doesn't exist.
 
+## Staffing the whole line
+
+```stet
+import plant/tending { Times }
+
+fn main() {
+  lathes = List.filled(12, Times { load: 60, unload: 40, run: 500, walk: 20 })
+
+  to_takt = tending.staff_to_takt(lathes, takt: 900, lookup: times => times)
+  with_crew = tending.staff_with_crew(lathes, crew: 5, lookup: times => times)
+  for staffing in [to_takt, with_crew] {
+    firsts = staffing.groups.map(group => group.first)
+    Console.print("{staffing.tender_count()} {staffing.pace} {firsts}")
+  }
+}
+```
+
+That prints `2 800 [0, 6]` and then `3 600 [0, 4, 8]`. Two tenders meet a takt of 90 seconds, with
+10 to spare. Of a crew of five, three are enough for the lathes' own pace.
+
+- `staff_to_takt` gives the fewest tenders whose pace is no longer than the takt, and the shortest
+  pace that so many can keep.
+- `staff_with_crew` gives the shortest pace that the crew can keep, with the fewest of them that
+  keep it.
+
+| The result | What it is |
+|-|-|
+| `tender_count()` | How many tenders it takes. |
+| `pace` | The longest cycle time of any group. |
+| `groups` | Each tender's group, in walking order. Its `first` is its first machine's place in the list, counted from 0, and its `cycle` has the same parts as a plan. |
+
+A tender walks as in a plan. Its way onward passes the later machines, and then those before its
+group. But here the tender may set the pace: a group's cycle is the longer of its longest unload +
+load + run, and its tender's work and walking. So all of a group's machines may wait. A cycle isn't
+stretched to the takt or to another group's. Of staffings that tie on tenders and pace, you get the
+one whose first group is largest, then whose second is, and so on.
+
+A group is one or more neighbors in the list, and **none runs past the list's end to its start.** So
+if your machines stand in a ring, starting the list elsewhere can save a tender. At a takt of 600,
+four of the example's lathes with walks of 500, 20, 500 and 20 take three tenders, but only two if
+the list starts at the second.
+
+The machines and the lookup are as for `plan`, and a lookup's failure comes before any of these:
+
+| Failure | When |
+|-|-|
+| `TaktTooShort` | A machine's unload + load + run exceeds the takt. Its `places` lists every such machine, in order. |
+| `NoCrew` | The crew is 0, and the list isn't empty. |
+| `CycleTooLong` | The crew's shortest pace is more than an Int can hold. |
+
+- A negative takt or crew panics. Convert a number from outside with `tending.Tenths.of(n)` or
+  `tending.Crew.of(n)`, which return none for one.
+- An empty list gives no tenders and a pace of 0, for any takt or crew.
+- Two staffings can be compared with `==`.
+
 ## What's proved
 
-For any list of times:
+Of a plan, for any list of times:
 
 - No machine's wait is negative. A tender that starts a round every `time` tenths never reaches a
   running machine, and each machine has stood for just the wait that's reported.
@@ -82,21 +146,36 @@ For any list of times:
 - The calculation always ends and never panics, and only fails if the cycle is too long for an Int,
   however much the walks add up to.
 
-`plan` gives that answer for the times that its lookup gives. This is proved for each kind of lookup
-below, and a lookup's failure is never swallowed or made up.
+Of a staffing, for any list of times and any takt or crew:
+
+- Every machine has exactly one tender. Each tender keeps to its group's cycle, and is free for
+  exactly the idle time. No shorter cycle would do for the group. The pace is the longest of the
+  cycles, and is within any takt.
+- No machine's wait is negative, and each machine has stood for just the wait that's reported.
+- No fewer tenders could meet the takt, and no other split among as many has a shorter pace.
+- A staffing takes no more than the crew. No split among the crew has a shorter pace, and no fewer
+  tenders keep that pace.
+- No other split that keeps the pace ends its first group later, or its second, and so on.
+- The calculation always ends and never panics. It fails just when the table above says, and
+  `places` has just the machines that are too slow, in order.
+
+A split here is one into groups of neighbors, none of which runs past the list's end.
+
+Each call gives its answer for the times that its lookup gives, and a lookup's failure is never
+swallowed or made up. This is proved for each kind of lookup below, with one exception in the last.
 
 | The lookup | What else is proved |
 |-|-|
 | Any lookup of Ints that can't fail, and uses no port or file | |
 | Any lookup of names that uses no port or file, and can fail with a `NoRouting` like the example's | The caller gets the first failure, unchanged. |
-| The example's, with any table | It fails with `NoRouting` just when a machine isn't in the table. `plan` always ends and never panics. |
-| One that asks a `readonly` port for a name's times, whatever the port answers | Each machine is looked up once, in order, and none after one that isn't found. The failure names that machine. |
+| The example's, with any table | It fails with `NoRouting` just when a machine isn't in the table. The call always ends and never panics. |
+| One that asks a `readonly` port for a name's times, whatever the port answers | Each machine is looked up once, in order, and none after one that isn't found. The failure names that machine. That a staffing is for the port's times is only tested. |
 
-The package's proofs stop there. `plan` runs the same code for other lookups and for your own types
-of machine or failure, even your copy of `NoRouting`, but Stet proves each use separately. To have
-yours proved, put a claim on your function that calls `plan`. test/own_lookups.sh does that for a
-record, a failure of its own and a lookup that reads files, and proves that a plan is the right one
-for the times that were looked up.
+The package's proofs stop there. Each call runs the same code for other lookups and for your own
+types of machine or failure, even your copy of `NoRouting`, but Stet proves each use separately. To
+have yours proved, put a claim on your function that makes the call. test/own_lookups.sh does that
+for `plan` with a record, a failure of its own and a lookup that reads files, and proves that a plan
+is the right one for the times that were looked up.
 
 Nothing is proved of your own lookup, which could give wrong times, panic or never end. The proofs
 assume that memory doesn't run out, and take the walks as they're described above.
@@ -104,17 +183,20 @@ assume that memory doesn't run out, and take the walks as they're described abov
 ## What's checked in other ways
 
 - The compiler refuses a lookup that changes a table, a port or a file, and a caller that alters a
-  `Cycle` or makes one up. Scripts in test/ try each. Don't use the package on a web page, where
-  Stet's `readonly` is weaker, and doesn't stop a lookup from changing the page's state, even its
-  routing data, or sending a request.
-- A time is checked at run time as it goes into a `Times`, unless the compiler can see that it isn't
-  negative.
+  `Cycle`, a `Staffing` or a `Group`, or makes one up. Scripts in test/ try each. Don't use the
+  package on a web page, where Stet's `readonly` is weaker, and doesn't stop a lookup from changing
+  the page's state, even its routing data, or sending a request.
+- A time is checked at run time as it goes into a `Times`, and so is a takt or a crew as it's
+  passed, unless the compiler can see that it isn't negative.
 
 ## What's only tested
 
-- That a lookup which reads files is asked about the right machines, and its failure is passed on.
-- That a negative time panics, that `Tenths.of` returns none for one, and `CycleTooLong`'s message.
+- That `plan` asks a lookup which reads files about the right machines, and passes its failure on.
+- That a staffing is the one for the times that a port gave.
+- That a negative time, takt or crew panics, that `Tenths.of` and `Crew.of` return none for one, and
+  the failures' messages.
 - That a tender with no timetable, who serves each machine as soon as it can, settles into the same
-  cycle. tests/shop_floor.tests simulates one.
-- That the example prints what this page says. test/readme.sh runs it in a new program.
-- That another package can compare two plans. test/importer.sh tries it.
+  cycle. tests/shop_floor.tests simulates one, and compares staffings with every split that it times.
+- That a built program staffs a million machines in under two seconds. test/million.sh times it.
+- That the examples print what this page says. test/readme.sh runs them in a new program.
+- That another package can compare two plans or two staffings. test/importer.sh tries it.
