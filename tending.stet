@@ -1,5 +1,5 @@
 // Works out how many machines one robot or operator, the tender, can serve. staffing.stet splits a
-// whole line among several tenders.
+// whole line among several tenders, and beat.stet shows either answer at the line's beat.
 //
 // The tender goes round a group of machines in order. At each one it unloads the finished part,
 // loads the next and walks on, while the machine runs unattended. From the last, it returns to the
@@ -7,7 +7,7 @@
 
 pub module
 
-part staffing, proofs/splits
+part staffing, beat, proofs/splits
 
 must not panic
 
@@ -30,6 +30,7 @@ pub type Cycle {
   // How long the tender neither works nor walks.
   pub readonly idle: Tenths,
 }
+  claim @idle <= @time and every wait in @waits { wait <= @time }
 
 Cycle is Equal
 

@@ -110,3 +110,11 @@ test "Crew.of returns none for a negative number, and keeps any other" {
   crew = each(0, 1, Int.max_value())
   expect tending.Crew.of(crew) == crew
 }
+
+test "a negative beat panics for a plan, even of no machines" {
+  cycle = tending.plan(List.filled(each(0, 1), lathe), times => times)
+  beat = each(-1, Int.min_value())
+
+  sim.allow_panics(1)
+  expect tasks.isolated(() => cycle.at_beat(beat)) fails tasks.StopReport { reason: :panic, .. }
+}
