@@ -28,6 +28,17 @@ pub fn Cycle.at_beat(self, beat: Tenths) -> Cycle fails BeatTooShort {
   Cycle { time: beat, waits: @waits.map(wait => Tenths(wait + change)), idle: @idle + change }
 }
 
+// Returns the same tenders and groups, with every cycle at the beat and that as the pace. A
+// staffing of no machines is the same at any beat.
+pub fn Staffing.at_beat(self, beat: Tenths) -> Staffing fails BeatTooShort {
+  // The first group to refuse the beat may not be the one that needs the longest.
+  shortest = @groups.map(group => group.cycle.shortest_beat()).max() else return self
+  if beat < shortest { fail BeatTooShort { shortest } }
+
+  groups = @groups.map(group => Group { first: group.first, cycle: group.cycle.at_beat(beat) })
+  Staffing { pace: beat, groups }
+}
+
 // A round can be shortened until the tender, or some machine, has no time to spare. That's less
 // than `time` if the cycle has already been given a longer beat.
 fn Cycle.shortest_beat(self) -> Tenths {

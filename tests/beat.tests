@@ -65,3 +65,55 @@ test "a beat fails if the tender couldn't get round, though every machine has ti
   expect cycle.at_beat(799) fails BeatTooShort { shortest: 800 }
   expect cycle.at_beat(900).at_beat(799) fails BeatTooShort { shortest: 800 }
 }
+
+// A staffing's tenders and pace, and each group's first place, time, waits and idle time.
+fn summary(staffing: Staffing) -> (Int, Int, List<(Int, Int, List<Int>, Int)>) {
+  (
+    staffing.tender_count(),
+    staffing.pace,
+    staffing.groups.map(group => {
+      (group.first, group.cycle.time, group.cycle.waits, group.cycle.idle)
+    }),
+  )
+}
+
+test "every group is put to the beat, and the staffing stays as it was" {
+  staffing = lathes_and_drills()
+  expect summary(staffing.at_beat(700))
+    == (2, 700, [(0, 700, [100; 4], 180), (4, 700, [400; 3], 410)])
+  expect summary(staffing) == (2, 600, [(0, 600, [0; 4], 80), (4, 300, [0; 3], 10)])
+}
+
+test "at a staffing's own pace, its faster groups are still stretched" {
+  expect summary(lathes_and_drills().at_beat(600))
+    == (2, 600, [(0, 600, [0; 4], 80), (4, 600, [300; 3], 310)])
+}
+
+test "tenders who set the pace are free for the rest of a longer beat" {
+  staffing = with_crew([lathe; 12], 2)
+  expect staffing.pace == 800
+  expect summary(staffing.at_beat(900))
+    == (2, 900, [(0, 900, [300; 6], 100), (6, 900, [300; 6], 100)])
+}
+
+test "a staffing can be given another beat, and so can one of its groups" {
+  staffing = lathes_and_drills()
+  stretched = staffing.at_beat(each(900, 600, most))
+  expect stretched.at_beat(700) == staffing.at_beat(700)
+  expect stretched.groups[1].cycle.at_beat(300) == staffing.groups[1].cycle
+}
+
+test "a staffing of no machines is the same at any beat" {
+  expect summary(with_crew([], 1).at_beat(each(0, 600, most))) == (0, 0, [])
+}
+
+test "a beat that's too short for a staffing gives the shortest for all of its groups" {
+  // A long walk keeps the groups apart. The first one could keep a beat of 300.
+  far_drill = Times { ..drill, walk: 9000 }
+  staffing = with_crew([far_drill, Times { ..lathe, walk: 9000 }, far_drill], 3)
+  expect staffing.groups.map(group => group.cycle.time) == [300, 600, 300]
+
+  beat = each(599, 299, 0)
+  expect staffing.at_beat(beat) fails BeatTooShort { shortest: 600 }
+  expect staffing.at_beat(900).at_beat(beat) fails BeatTooShort { shortest: 600 }
+}

@@ -118,3 +118,11 @@ test "a negative beat panics for a plan, even of no machines" {
   sim.allow_panics(1)
   expect tasks.isolated(() => cycle.at_beat(beat)) fails tasks.StopReport { reason: :panic, .. }
 }
+
+test "a negative beat panics for a staffing, even of no machines" {
+  staffing = tending.staff_with_crew(List.filled(each(0, 1), lathe), 1, times => times)
+  beat = each(-1, Int.min_value())
+
+  sim.allow_panics(1)
+  expect tasks.isolated(() => staffing.at_beat(beat)) fails tasks.StopReport { reason: :panic, .. }
+}
