@@ -1,7 +1,11 @@
 // Compares the package with a tender who is timed on a simulated shop floor, and knows no formula.
-import tending { Staffing, TaktTooShort, Times }
+import tending { BeatTooShort, Cycle, Staffing, TaktTooShort, Times }
 
 data Round { time: Int, waits: List<Int>, idle: Int }
+
+fn Round.of(cycle: Cycle) -> Round {
+  Round { time: cycle.time, waits: cycle.waits, idle: cycle.idle }
+}
 
 type Way = back | onward
 
@@ -25,8 +29,9 @@ fn walk_home(route: [Times], from: Int, way: Way) -> Int {
 }
 
 // Times one round. The tender serves each machine as soon as it can, and stands by one that's still
-// running. The finishes are counted from the round's start, and afterward from the next one's.
-fn go_round(group: [Times], walk_back: Int, edit finishes: [Int]) -> Round {
+// running. If it's back before the next beat, it stands until then. The finishes are counted from
+// the round's start, and afterward from the next one's.
+fn go_round(group: [Times], walk_back: Int, beat: Int, edit finishes: [Int]) -> Round {
   var now = 0, waits = List<Int>(), idle = 0
   for at, machine in group {
     if now < finishes[at] {
@@ -40,18 +45,23 @@ fn go_round(group: [Times], walk_back: Int, edit finishes: [Int]) -> Round {
     now += if at + 1 < group.size { machine.walk } else { walk_back }
   }
 
+  if now < beat {
+    idle += beat - now
+    now = beat
+  }
+
   for edit finish in finishes { finish -= now }
   Round { time: now, waits, idle }
 }
 
 // Returns the round that a group of this size settles into. That can take many rounds, since a
 // machine that's nearly the slowest gains only a little in each.
-fn watch(route: [Times], size: Int, way: Way) -> Round {
+fn watch(route: [Times], size: Int, way: Way, beat: Int = 0) -> Round {
   walk_back = if size == 0 { 0 } else { walk_home(route, size - 1, way) }
   var finishes = List.filled(size, 0)
   loop {
     before = finishes
-    round = go_round(route[..size], walk_back, edit finishes)
+    round = go_round(route[..size], walk_back, beat, edit finishes)
     if finishes == before { return round }
   }
 }
@@ -62,9 +72,9 @@ fn keeps_up(route: [Times], size: Int) -> Bool {
 }
 
 // The tender tries both ways, and keeps to the one that leaves it less to do.
-fn best_round(route: [Times], size: Int) -> Round {
-  back = watch(route, size, :back)
-  onward = watch(route, size, :onward)
+fn best_round(route: [Times], size: Int, beat: Int = 0) -> Round {
+  back = watch(route, size, :back, beat)
+  onward = watch(route, size, :onward, beat)
   if back.time - back.idle <= onward.time - onward.idle { back } else { onward }
 }
 
@@ -74,8 +84,7 @@ fn expect_same_as_shop_floor(machines: [Times]) {
   while size > 0 and not keeps_up(machines, size) { size -= 1 }
 
   expect cycle.machine_count() == size
-  expect Round { time: cycle.time, waits: cycle.waits, idle: cycle.idle }
-    == best_round(machines, size)
+  expect Round.of(cycle) == best_round(machines, size)
   if size < machines.size {
     with_next = best_round(machines, size + 1)
     expect with_next.time > cycle.time and with_next.waits.all(wait => wait > 0)
@@ -142,11 +151,7 @@ fn Split.pace(self) -> Int { @rounds.map(round => round.time).max() else 0 }
 fn Split.of(staffing: Staffing) -> Split {
   Split {
     firsts: staffing.groups.map(group => group.first),
-    rounds: staffing.groups.map(group => Round {
-      time: group.cycle.time,
-      waits: group.cycle.waits,
-      idle: group.cycle.idle,
-    }),
+    rounds: staffing.groups.map(group => Round.of(group.cycle)),
   }
 }
 
@@ -216,6 +221,78 @@ test "every small line gets the best of all its splits" {
       for third in kinds {
         for fourth in kinds { expect_best_of_all_splits([first, second, third, fourth]) }
       }
+    }
+  }
+}
+
+// The cycle is that of a tender who starts at the route's first machine. A tender who misses the
+// beat settles into the shortest round that it can keep.
+fn expect_cycle_at_beat(cycle: Cycle, route: [Times], beat: Int) {
+  round = best_round(route, cycle.machine_count(), beat)
+  if round.time == beat {
+    expect Round.of(cycle.at_beat(beat)) == round
+  } else {
+    expect cycle.at_beat(beat) fails BeatTooShort(problem) and problem.shortest == round.time
+  }
+}
+
+fn expect_staffing_at_beat(staffing: Staffing, machines: [Times], beat: Int) {
+  var timed = Split {}
+  for group in staffing.groups {
+    route = machines[group.first..] + machines[..group.first]
+    expect_cycle_at_beat(group.cycle, route, beat)
+    timed.firsts.push(group.first)
+    timed.rounds.push(best_round(route, group.cycle.machine_count(), beat))
+  }
+
+  if timed.pace() == beat {
+    expect Split.of(staffing.at_beat(beat)) == timed and staffing.at_beat(beat).pace == beat
+  } else {
+    expect staffing.at_beat(beat) fails BeatTooShort(problem) and problem.shortest == timed.pace()
+  }
+}
+
+// A time, and the beats on either side of it.
+fn beats_near(time: Int) -> List<Int> { [max(time - 1, 0), time, time + 1] }
+
+// Tries the plan and every crew's staffing, both as they come and after a longer beat.
+fn expect_same_at_beats(machines: [Times], other_beat: Int) {
+  cycle = tending.plan(machines, times => times)
+  for beat in beats_near(cycle.time) + [other_beat] {
+    expect_cycle_at_beat(cycle, machines, beat)
+    expect_cycle_at_beat(cycle.at_beat(cycle.time + other_beat), machines, beat)
+  }
+
+  for crew in 1..=machines.size {
+    staffing = tending.staff_with_crew(machines, crew, times => times)
+    for beat in staffing.groups.flat_map(group => beats_near(group.cycle.time)) + [other_beat] {
+      expect_staffing_at_beat(staffing, machines, beat)
+      expect_staffing_at_beat(staffing.at_beat(staffing.pace + other_beat), machines, beat)
+    }
+  }
+}
+
+// With no machines, there's no round to time.
+test "a generated line runs at a beat as shown" (drawn: Line, last: (u8, u8, u8, u8), beat: u16) {
+  machines = (drawn + [last]).map(((load, unload, run, walk)) => Times {
+    load,
+    unload,
+    run: Int(run) * 4,
+    walk,
+  })
+
+  expect_same_at_beats(machines, beat)
+}
+
+test "every small line runs at a beat as shown" {
+  var kinds = List<Times>()
+  for (load, run) in [(0, 0), (1, 0), (1, 3)] {
+    for walk in [0, 1, 4] { kinds.push(Times { load, unload: 0, run, walk }) }
+  }
+
+  for first in kinds {
+    for second in kinds {
+      for third in kinds { expect_same_at_beats([first, second, third], 5) }
     }
   }
 }
