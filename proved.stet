@@ -1,6 +1,6 @@
 // The harms that a plan or a staffing must never do, worded from the shop floor and not by the
 // package's own definitions. This file is only here for its proofs, and users can't import it.
-import ./tending { Cycle, Staffing, Times }
+import ./tending { BeatTooShort, Cycle, Staffing, Tenths, Times }
 
 // How long the tender takes to serve these machines and to walk on from each.
 spec fn time_to_pass(machines: [Times]) -> Int {
@@ -256,7 +256,7 @@ spec fn is_workable_split(machines: [Times], bounds: [Size], time: Int) -> Bool 
 // The claims hold for any round, and for any other split and pace that someone might propose.
 pub fn takt_does_no_harm(
   machines: [Times],
-  takt: tending.Tenths,
+  takt: Tenths,
   round: Size,
   other: List<Size>,
   other_pace: Int,
@@ -355,7 +355,7 @@ proof fn workable_split_counts(machines: [Times], bounds: List<Size>, time: Int)
 }
 
 // Like those of `plan`, a staffing's claims are proved for the kinds of lookup that it's given.
-pub type Goal = takt(tending.Tenths) | crew(tending.Crew)
+pub type Goal = takt(Tenths) | crew(tending.Crew)
 
 fn staff<Machine, E>(
   machines: [Machine],
@@ -416,4 +416,102 @@ pub fn staff_from_port(machines: [Str], goal: Goal) -> Staffing uses Routing {
   claim fails NoRouting(_) == any call in Routing.times.calls { call.result is not some(some(_)) }
 
   staff(machines, goal, machine => Routing.times(machine) else fail NoRouting { machine })
+}
+
+// The claims below compare an answer at a beat with the original, so both have to make one call.
+fn plan_of(machines: [Times]) -> Cycle { tending.plan(machines, times => times) }
+
+fn staffing_of(machines: [Times], goal: Goal) -> Staffing { staff(machines, goal, times => times) }
+
+// The claims hold for any beat and any round.
+pub fn plan_at_beat_does_no_harm(machines: [Times], beat: Tenths, round: Size) -> Cycle {
+  // A beat is refused just when it wouldn't work, and the planner is told the shortest that would.
+  claim if plan_of(machines) succeeds {
+    succeeds == is_workable(machines, plan_of(machines).machine_count(), beat)
+  }
+
+  claim if fails BeatTooShort(problem) {
+    size = plan_of(machines).machine_count()
+    is_workable(machines, size, problem.shortest)
+      and not is_workable(machines, size, problem.shortest - 1)
+  }
+
+  claim if succeeds { result.machine_count() == plan_of(machines).machine_count() }
+
+  // The tender is back in time for each beat, and is free for just the idle time.
+  claim if succeeds and machines.size > 0 {
+    result.time == beat
+      and result.idle >= 0
+      and soonest_return(machines, result.waits.size) + result.idle == beat
+  }
+
+  // A machine has finished when the tender comes back, and has stood for the wait that's reported.
+  claim if succeeds {
+    every at, wait in result.waits {
+      back = arrival(machines, beat, round + 1, at)
+      wait >= 0 and finish(machines, beat, round, at) + wait == back
+    }
+  }
+
+  cycle = plan_of(machines)
+  proof same_plan_round(machines, cycle.waits.size)
+  cycle.at_beat(beat)
+}
+
+// Whether each of these tenders could start a round this often.
+spec fn is_workable_staffing(staffing: Staffing, machines: [Times], time: Int) -> Bool {
+  every group in staffing.groups {
+    tending.end_of(group) <= machines.size
+      and is_workable(route_from(machines, group.first), group.cycle.waits.size, time)
+  }
+}
+
+pub fn staffing_at_beat_does_no_harm(
+  machines: [Times],
+  goal: Goal,
+  beat: Tenths,
+  round: Size,
+) -> Staffing {
+  // A beat is refused just when it wouldn't work, and the planner is told the shortest that would.
+  claim if staffing_of(machines, goal) succeeds {
+    succeeds == is_workable_staffing(staffing_of(machines, goal), machines, beat)
+  }
+
+  claim if fails BeatTooShort(problem) {
+    is_workable_staffing(staffing_of(machines, goal), machines, problem.shortest)
+      and not is_workable_staffing(staffing_of(machines, goal), machines, problem.shortest - 1)
+  }
+
+  claim if succeeds { has_one_tender_each(result, machines) }
+  claim if succeeds {
+    every group in result.groups {
+      runs_as_reported(group, machines, round) and group.cycle.time == beat and result.pace == beat
+    }
+  }
+
+  staffing = staffing_of(machines, goal)
+  proof staffing_runs(staffing, machines, round)
+  proof same_beats(staffing, machines)
+  staffing.at_beat(beat)
+}
+
+// The package and the timetable agree on how long a plan's round takes.
+proof fn same_plan_round(machines: [Times], size: Int) {
+  require 0 <= size <= machines.size
+  claim soonest_return(machines, size) == tending.workload(machines[..size], machines[size..])
+}
+
+// They also agree on which beats a staffing can keep.
+proof fn same_beats(staffing: Staffing, machines: [Times]) {
+  require tending.is_staffing_of(staffing, machines)
+  claim every beat: Int {
+    tending.all_keep_beat(staffing, beat) == is_workable_staffing(staffing, machines, beat)
+  } by {
+    prove every group in staffing.groups {
+      tending.keeps_beat(group.cycle, beat)
+        == is_workable(route_from(machines, group.first), group.cycle.waits.size, beat)
+    } by {
+      same_round(machines, group.first, group.cycle.waits.size)
+    }
+  }
 }
