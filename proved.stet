@@ -515,3 +515,33 @@ proof fn same_beats(staffing: Staffing, machines: [Times]) {
     }
   }
 }
+
+// A second beat has the same answer as if it had been the first, even if that's a failure.
+pub proof fn cycle_forgets_beat(cycle: Cycle, first: Tenths, second: Tenths) {
+  require cycle.at_beat(first) succeeds
+
+  claim if cycle.at_beat(second) fails problem {
+    cycle.at_beat(first).at_beat(second) fails again and again == problem
+  } else {
+    cycle.at_beat(first).at_beat(second) succeeds
+      and cycle.at_beat(first).at_beat(second) == cycle.at_beat(second)
+  }
+}
+
+pub proof fn staffing_forgets_beat(staffing: Staffing, first: Tenths, second: Tenths) {
+  require staffing.at_beat(first) succeeds
+
+  claim if staffing.at_beat(second) fails problem {
+    staffing.at_beat(first).at_beat(second) fails again and again == problem
+  } else {
+    staffing.at_beat(first).at_beat(second) succeeds
+      and staffing.at_beat(first).at_beat(second) == staffing.at_beat(second)
+  }
+}
+
+// A staffing can always be shown at its takt.
+pub fn staffing_at_its_takt(machines: [Times], takt: Tenths) -> Staffing {
+  claim never fails BeatTooShort(_)
+
+  tending.staff_to_takt(machines, takt, times => times).at_beat(takt)
+}
