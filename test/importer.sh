@@ -12,7 +12,7 @@ stet new . tool empty
 stet add "$package" plant/tending
 
 cat > src/main.stet <<'END'
-import plant/tending { Cycle, CycleTooLong, NoCrew, Staffing, TaktTooShort, Times }
+import plant/tending { BeatTooShort, Cycle, CycleTooLong, NoCrew, Staffing, TaktTooShort, Times }
 
 const lathe = Times { load: 60, unload: 40, run: 500, walk: 20 }
 
@@ -40,6 +40,19 @@ test "a staffing's failures print their messages" {
   expect "{NoCrew {}}" == "a crew of 0 can't tend any machines"
   expect "{TaktTooShort { places: [1, 3] }}"
     == "the takt is too short for the machines at these places, counted from 0: [1, 3]"
+}
+
+test "a result at a beat can be compared with its original" {
+  expect plan_lathes(4).at_beat(600) == plan_lathes(4)
+  expect plan_lathes(4).at_beat(700) != plan_lathes(4)
+  expect staff_lathes(3).at_beat(600) == staff_lathes(3)
+  expect staff_lathes(3).at_beat(700) != staff_lathes(3)
+}
+
+test "BeatTooShort gives the shortest beat, and prints its message" {
+  expect staff_lathes(2).at_beat(659) fails BeatTooShort(problem)
+    and problem.shortest == 660
+    and "{problem}" == "the beat is too short: it has to be at least 660 tenths of a second"
 }
 
 fn main() { Console.print("{plan_lathes(9).machine_count()}") }

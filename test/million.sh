@@ -1,5 +1,6 @@
 #!/bin/sh
-# A built program staffs a million machines in under two seconds, by either call.
+# A built program staffs a million machines in under two seconds, by either call, and then shows
+# them at a beat in under two more.
 set -e
 
 mkdir -p tmp
@@ -31,6 +32,9 @@ fn check_both(name: Str, machines: [Times], takt: Int, tenders: Int, pace: Int) 
   check("{name}, with a crew", tenders, pace, () => {
     tending.staff_with_crew(machines, tenders, times => times)
   })
+
+  staffing = tending.staff_to_takt(machines, takt, times => times)
+  check("{name}, at a beat", tenders, most, () => staffing.at_beat(most))
 }
 
 fn main() {
