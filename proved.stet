@@ -542,6 +542,7 @@ pub proof fn staffing_forgets_beat(staffing: Staffing, first: Tenths, second: Te
 // A staffing can always be shown at its takt.
 pub fn staffing_at_its_takt(machines: [Times], takt: Tenths) -> Staffing {
   claim never fails BeatTooShort(_)
+  claim if succeeds and machines.size > 0 { result.pace == takt }
 
   tending.staff_to_takt(machines, takt, times => times).at_beat(takt)
 }
