@@ -318,7 +318,6 @@ pub fn crew_does_no_harm(
 
   proof workable_split_counts(machines, other, other_pace)
   staffing = tending.staff_with_crew(machines, crew, times => times)
-  proof workable_split_counts(machines, other, staffing.pace)
   proof staffing_runs(staffing, machines, round)
   staffing
 }
