@@ -9,6 +9,7 @@ whole tenths of a second. It isn't meant for web pages.
 | `plan` | The most machines, from the first on, that one tender can serve without holding them up. |
 | `staff_to_takt` | The fewest tenders for the whole line, when you know the longest cycle that meets demand. |
 | `staff_with_crew` | The shortest pace for the whole line, when you know how many tenders you have. |
+| `at_beat` | The waits and idle time of any of those answers, when every tender starts a round on the same beat. |
 
 Don't staff a line by calling `plan` again on the remaining machines, since they aren't a closed
 route.
@@ -110,8 +111,8 @@ That prints `2 800 [0, 6]` and then `3 600 [0, 4, 8]`. Two tenders meet a takt o
 A tender walks as in a plan. Its way onward passes the later machines, and then those before its
 group. But here the tender may set the pace: a group's cycle is the longer of its longest unload +
 load + run, and its tender's work and walking. So all of a group's machines may wait. A cycle isn't
-stretched to the takt or to another group's. Of staffings that tie on tenders and pace, you get the
-one whose first group is largest, then whose second is, and so on.
+stretched to the takt or to another group's, unless you call `at_beat`. Of staffings that tie on
+tenders and pace, you get the one whose first group is largest, then whose second is, and so on.
 
 A group is one or more neighbors in the list, and **none runs past the list's end to its start.** So
 if your machines stand in a ring, starting the list elsewhere can save a tender. At a takt of 600,
@@ -131,9 +132,46 @@ The machines and the lookup are as for `plan`, and a lookup's failure comes befo
 - An empty list gives no tenders and a pace of 0, for any takt or crew.
 - Two staffings can be compared with `==`.
 
+## At the line's beat
+
+On a linked line, every tender starts a round on the same *beat*, usually the takt, however soon it
+could get round. Call `at_beat` on a plan, a staffing or one group's `cycle` to get its figures at
+that beat. Here's a staffing at its takt:
+
+```stet
+import plant/tending { Times }
+
+fn main() {
+  lathe = Times { load: 60, unload: 40, run: 500, walk: 20 }
+  drill = Times { load: 30, unload: 20, run: 250, walk: 35 }
+  machines = [lathe, lathe, lathe, lathe, drill, drill, drill]
+  takt = 700
+
+  staffing = tending.staff_to_takt(machines, takt, times => times)
+  for group in staffing.at_beat(takt).groups {
+    Console.print("{group.first} {group.cycle.time} {group.cycle.waits} {group.cycle.idle}")
+  }
+}
+```
+
+That prints `0 700 [100, 100, 100, 100] 180` and then `4 700 [400, 400, 400] 410`. The drills'
+tender is free for 41 seconds in each beat, though for only 1 in its own cycle of 30.
+
+- A cycle's time becomes the beat. Each wait, and the idle time, changes by as much as the time did.
+- A staffing keeps its tenders and groups, even if fewer could keep the beat. Every group's cycle is
+  put to the beat, and the pace is the beat.
+- You get a new `Cycle` or `Staffing`, which can be compared with the original by `==`. You can give
+  it another beat, longer or shorter, and the answer is the same as for the original.
+- **A beat that's too short fails with `BeatTooShort`,** since a tender would reach a running
+  machine or wouldn't get round in time. Its `shortest` is the shortest beat that would work, which
+  is the `time` or `pace` from before any beat was given. A staffing never fails at the takt that it
+  was made for.
+- A plan or a staffing of no machines comes back the same at any beat.
+- A negative beat panics, as a negative takt does.
+
 ## What's proved
 
-Of a plan, for any list of times:
+Of a plan before it's given a beat, for any list of times:
 
 - No machine's wait is negative. A tender that starts a round every `time` tenths never reaches a
   running machine, and each machine has stood for just the wait that's reported.
@@ -146,7 +184,7 @@ Of a plan, for any list of times:
 - The calculation always ends and never panics, and only fails if the cycle is too long for an Int,
   however much the walks add up to.
 
-Of a staffing, for any list of times and any takt or crew:
+Of a staffing before it's given a beat, for any list of times and any takt or crew:
 
 - Every machine has exactly one tender. Each tender keeps to its group's cycle, and is free for
   exactly the idle time. No shorter cycle would do for the group. The pace is the longest of the
@@ -161,8 +199,21 @@ Of a staffing, for any list of times and any takt or crew:
 
 A split here is one into groups of neighbors, none of which runs past the list's end.
 
-Each call gives its answer for the times that its lookup gives, and a lookup's failure is never
-swallowed or made up. This is proved for each kind of lookup below, with one exception in the last.
+Of a plan, a staffing or a group's cycle, at any beat:
+
+- Each tender has the same machines, and works and walks for just as long as before. Each machine is
+  served and runs for just as long as before.
+- Every cycle's time is the beat, and so is the pace. With no machines, nothing changes.
+- Each tender is back in time for the beat, and is free for exactly the idle time. No machine's wait
+  is negative, and each machine has stood for just the wait that's reported.
+- A second beat has the same answer, or the same failure, as if it had been the first.
+- The calculation always ends and never panics. It fails just when a tender would reach a running
+  machine or wouldn't get round in time, and `shortest` is the shortest beat at which none would. A
+  staffing's takt is never too short for it.
+
+Each call that takes a lookup gives its answer for the times that the lookup gives, and a lookup's
+failure is never swallowed or made up. This is proved for each kind of lookup below, with one
+exception in the last.
 
 | The lookup | What else is proved |
 |-|-|
@@ -186,17 +237,19 @@ assume that memory doesn't run out, and take the walks as they're described abov
   `Cycle`, a `Staffing` or a `Group`, or makes one up. Scripts in test/ try each. Don't use the
   package on a web page, where Stet's `readonly` is weaker, and doesn't stop a lookup from changing
   the page's state, even its routing data, or sending a request.
-- A time is checked at run time as it goes into a `Times`, and so is a takt or a crew as it's
-  passed, unless the compiler can see that it isn't negative.
+- A time is checked at run time as it goes into a `Times`, and so is a takt, a beat or a crew as
+  it's passed, unless the compiler can see that it isn't negative.
 
 ## What's only tested
 
 - That `plan` asks a lookup which reads files about the right machines, and passes its failure on.
 - That a staffing is the one for the times that a port gave.
-- That a negative time, takt or crew panics, that `Tenths.of` and `Crew.of` return none for one, and
-  the failures' messages.
+- That a negative time, takt, beat or crew panics, that `Tenths.of` and `Crew.of` return none for
+  one, and the failures' messages.
 - That a tender with no timetable, who serves each machine as soon as it can, settles into the same
-  cycle. tests/shop_floor.tests simulates one, and compares staffings with every split that it times.
-- That a built program staffs a million machines in under two seconds. test/million.sh times it.
+  cycle. tests/shop_floor.tests simulates one, and compares staffings with every split that it
+  times. It also times a tender who waits for the beat.
+- That a built program staffs a million machines in under two seconds, and gives them a beat in
+  under two more. test/million.sh times it.
 - That the examples print what this page says. test/readme.sh runs them in a new program.
 - That another package can compare two plans or two staffings. test/importer.sh tries it.
