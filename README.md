@@ -171,6 +171,9 @@ tender is free for 41 seconds in each beat, though for only 1 in its own cycle o
 
 ## What's proved
 
+All of this is for times, takts, crews and beats of 0 or more, since a negative one panics. The
+proofs assume that memory doesn't run out, and that a tender walks as described above.
+
 Of a plan before it's given a beat, for any list of times:
 
 - No machine's wait is negative. A tender that starts a round every `time` tenths never reaches a
@@ -179,8 +182,8 @@ Of a plan before it's given a beat, for any list of times:
   keeps to the cycle and is free for exactly the idle time. No shorter cycle would work.
 - The tender keeps up with the group, so some machine never waits. The group has at least one
   machine, unless the list is empty.
-- Any cycle that took in the next machine would be longer. With that machine or any more, every
-  machine would wait, by either way back.
+- Adding the next machine would lengthen the cycle. In any larger group, every machine would wait,
+  whichever way the tender walked back.
 - The calculation always ends and never panics, and only fails if the cycle is too long for an Int,
   however much the walks add up to.
 
@@ -190,14 +193,16 @@ Of a staffing before it's given a beat, for any list of times and any takt or cr
   exactly the idle time. No shorter cycle would do for the group. The pace is the longest of the
   cycles, and is within any takt.
 - No machine's wait is negative, and each machine has stood for just the wait that's reported.
-- No fewer tenders could meet the takt, and no other split among as many has a shorter pace.
-- A staffing takes no more than the crew. No split among the crew has a shorter pace, and no fewer
-  tenders keep that pace.
-- No other split that keeps the pace ends its first group later, or its second, and so on.
-- The calculation always ends and never panics. It fails just when the table above says, and
+- No split among fewer tenders meets the takt, and no split among as many has a shorter pace.
+- A staffing takes no more than the crew. No split among the crew has a shorter pace, and none among
+  fewer tenders keeps that pace.
+- Of splits that tie, you get the one whose first group is largest, then whose second is, and so on.
+- The calculation always ends and never panics. It fails just when the table of failures says, and
   `places` has just the machines that are too slow, in order.
 
-A split here is one into groups of neighbors, none of which runs past the list's end.
+A *split* cuts your list into groups of neighbors, none of which runs past its end. So a ring that's
+listed from another machine may do better. The proofs count a staffing's `groups` and each group's
+`waits`. That `tender_count()` and a group's `machine_count()` return those counts is only tested.
 
 Of a plan, a staffing or a group's cycle, at any beat:
 
@@ -211,13 +216,12 @@ Of a plan, a staffing or a group's cycle, at any beat:
   machine or wouldn't get round in time, and `shortest` is the shortest beat at which none would. A
   staffing's takt is never too short for it.
 
-Each call that takes a lookup gives its answer for the times that the lookup gives, and a lookup's
-failure is never swallowed or made up. This is proved for each kind of lookup below, with one
-exception in the last.
+Of each kind of lookup below, it's proved that the answer is for the times that the lookup gave,
+except where the last row says. The lookup's failure is never swallowed or made up.
 
 | The lookup | What else is proved |
 |-|-|
-| Any lookup of Ints that can't fail, and uses no port or file | |
+| Any lookup of machines numbered by Ints that can't fail, and uses no port or file | Nothing else. |
 | Any lookup of names that uses no port or file, and can fail with a `NoRouting` like the example's | The caller gets the first failure, unchanged. |
 | The example's, with any table | It fails with `NoRouting` just when a machine isn't in the table. The call always ends and never panics. |
 | One that asks a `readonly` port for a name's times, whatever the port answers | Each machine is looked up once, in order, and none after one that isn't found. The failure names that machine. That a staffing is for the port's times is only tested. |
@@ -228,8 +232,7 @@ have yours proved, put a claim on your function that makes the call. test/own_lo
 for `plan` with a record, a failure of its own and a lookup that reads files, and proves that a plan
 is the right one for the times that were looked up.
 
-Nothing is proved of your own lookup, which could give wrong times, panic or never end. The proofs
-assume that memory doesn't run out, and take the walks as they're described above.
+Nothing is proved of your own lookup, which could give wrong times, panic or never end.
 
 ## What's checked in other ways
 
