@@ -33,3 +33,42 @@ in README.md.
    time on each call compiled, and a plan of two machines took that time from 500 to 700.
 5. **A beat that's too short fails,** though the ticket names no such failure. A lathe's plan at 599
    gives `BeatTooShort`, with a `shortest` of 600. This is the open question in NOTES.md.
+
+## 2027-01-07, at 603323d: a second review, no bug found
+
+### What was tried
+This looked where the review above didn't, again from programs that had added the package.
+
+- 1,500 lines of 9 to 70 machines, against a separate model that finds the best split by dynamic
+  programming. They were rings and straight lines, with ties, zeros and huge times. All 10,500
+  plans, staffings and failures agreed, with a beat given to each answer. That held through a
+  wrapper built for each of Python, JavaScript and Wasm.
+- Lookups on real files: through a link, empty, missing, and cut short by a deadline. Each gave the
+  right plan or passed its failure on. One that creates, appends to, renames, copies over or resizes
+  a file doesn't compile. Nor does one that writes to a file that's already open, or changes the
+  routing data from a task, an `atomic` block, an inner closure or a `with` of its own.
+- Sorting, swapping, moving out or borrowing to edit the parts of an answer, none of which compiles.
+- Machines that are `unique`, NaN, none, tuples or bytes, answers worked out as constants, and 40
+  tasks that staff a line at once. All gave the right answers.
+- Releasing and publishing the package, and callers that say `must not panic` or have claims of
+  their own. With a lookup that staffs a cell itself, a true claim was proved and a false one was
+  refused, the latter even with the package marked `trusted`.
+- Lines of 1 and 10 million machines whose run times rise, fall or are all 0. The slowest call took
+  0.35 s and 3.3 s. The program, which held four such lines, peaked at 0.2 GB and 1.8 GB.
+
+### More gaps that could hurt a user, for the owner to decide
+Each follows from what README.md says, but it warns of none of them. The five above weren't tried
+again.
+
+6. **Routing data that someone else changes during a call give a mixed answer.** Another task changed
+   the lathe's run from 500 to 900 while a slow lookup was halfway through "lathe" listed four times.
+   The plan was (1000, waits 400, 400, 0 and 0, 520), with no warning. That's exact for the times
+   that the lookup gave, but wrong for both the old data and the new, and NOTES.md says that a name
+   listed twice has the same times. A file and a shared port both did it.
+7. **A lookup's own `TaktTooShort` looks like the call's.** A lookup staffed each machine's cell to
+   700, inside a call with a takt of 900. Of runs of 500, 500 and 800, the third is too slow for its
+   cell, but the call failed with `places` of `[0]`, which is a place in the inner list. A caller
+   who prints that would blame the first machine.
+8. **One slow machine leaves most of a crew unused,** much as in gap 3. A one-hour machine and then
+   eight lathes, with a crew of 9, get one tender. The pace is the shortest possible, but each lathe
+   waits 59 minutes a round, which matters if the machines aren't linked.
