@@ -7,7 +7,7 @@
 
 pub module
 
-part staffing, beat, proofs/splits
+part staffing, beat, proofs/search_lemmas
 
 must not panic
 
