@@ -70,3 +70,17 @@ pub fn crew_does_no_harm(
   proof staffing_runs(staffing, machines, round)
   staffing
 }
+
+// This lets one claim about a lookup or a beat cover both ways to staff a line.
+pub type Goal = takt(Tenths) | crew(tending.Crew)
+
+fn staff<Machine, E>(
+  machines: [Machine],
+  goal: Goal,
+  lookup: readonly fn(Machine) -> Times fails E,
+) -> Staffing {
+  match goal {
+    :takt(takt) => tending.staff_to_takt(machines, takt, lookup)
+    :crew(crew) => tending.staff_with_crew(machines, crew, lookup)
+  }
+}
