@@ -38,7 +38,7 @@ pub fn plan_at_beat_does_no_harm(machines: [Times], beat: Tenths, round: Size) -
   }
 
   cycle = plan_of(machines)
-  proof same_plan_round(machines, cycle.waits.size)
+  proof same_round(machines, cycle.waits.size)
   cycle.at_beat(beat)
 }
 

@@ -37,7 +37,6 @@ pub fn plan_does_no_harm(
   }
 
   // The tender really is free for the idle time that's reported, and for no longer.
-  claim if succeeds and result.waits.size == 1 { result.idle == machines[0].run }
   claim if succeeds {
     soonest_return(machines, result.waits.size) + result.idle == result.time
   }

@@ -2,20 +2,10 @@
 
 part of proved
 
-// The package and the timetable agree on how long a tender's round takes.
-proof fn same_round(machines: [Times], first: Int, size: Int) {
-  require 0 <= first < first + size <= machines.size
-  claim soonest_return(route_from(machines, first), size)
-    == tending.workload_between(machines, first, first + size)
-
-  route = route_from(machines, first)
-  prove soonest_return(route, size) == tending.workload(route[..size], route[size..])
-}
-
-// The package and the timetable agree on how long a plan's round takes.
-proof fn same_plan_round(machines: [Times], size: Int) {
-  require 0 <= size <= machines.size
-  claim soonest_return(machines, size) == tending.workload(machines[..size], machines[size..])
+// The package and the timetable agree on how long a round of a route's first machines takes.
+proof fn same_round(route: [Times], size: Int) {
+  require 0 <= size <= route.size
+  claim soonest_return(route, size) == tending.workload(route[..size], route[size..])
 }
 
 // Any cycle that works for a group beyond the largest is longer, and leaves every machine waiting.
@@ -36,7 +26,7 @@ proof fn staffing_runs(staffing: Staffing, machines: [Times], round: Int) {
   require tending.is_staffing_of(staffing, machines)
   claim has_one_tender_each(staffing, machines)
   claim every group in staffing.groups { runs_as_reported(group, machines, round) } by {
-    same_round(machines, group.first, group.cycle.waits.size)
+    same_round(route_from(machines, group.first), group.cycle.waits.size)
   }
 }
 
@@ -48,12 +38,12 @@ proof fn workable_split_counts(machines: [Times], bounds: List<Size>, time: Int)
     prove every at in 1..bounds.size {
       tending.can_serve(machines, bounds[at - 1], bounds[at], time)
     } by {
-      same_round(machines, bounds[at - 1], bounds[at] - bounds[at - 1])
+      same_round(route_from(machines, bounds[at - 1]), bounds[at] - bounds[at - 1])
     }
   }
 }
 
-// They also agree on which beats a staffing can keep.
+// The package and the timetable agree on which beats a staffing can keep.
 proof fn same_beats(staffing: Staffing, machines: [Times]) {
   require tending.is_staffing_of(staffing, machines)
   claim every beat: Int {
@@ -63,7 +53,7 @@ proof fn same_beats(staffing: Staffing, machines: [Times]) {
       tending.keeps_beat(group.cycle, beat)
         == is_workable(route_from(machines, group.first), group.cycle.waits.size, beat)
     } by {
-      same_round(machines, group.first, group.cycle.waits.size)
+      same_round(route_from(machines, group.first), group.cycle.waits.size)
     }
   }
 }
