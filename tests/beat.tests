@@ -1,33 +1,24 @@
 // A plan or a staffing at the line's beat, as a planner meets it.
-import tending { BeatTooShort, Cycle, Staffing, Times }
-
-const lathe = Times { load: 60, unload: 40, run: 500, walk: 20 }
-const drill = Times { load: 30, unload: 20, run: 250, walk: 35 }
-const most = Int.max_value()
-
-fn plan(machines: [Times]) -> Cycle { tending.plan(machines, times => times) }
-
-fn with_crew(machines: [Times], crew: Int) -> Staffing {
-  tending.staff_with_crew(machines, crew, times => times)
+import tending { BeatTooShort, Staffing, Times }
+import ./helpers {
+  Figures, drill, figures, instant, lathe, most, plan, summary, to_takt, with_crew,
 }
 
 fn lathes_and_drills() -> Staffing {
-  tending.staff_to_takt([lathe, lathe, lathe, lathe, drill, drill, drill], 700, times => times)
+  to_takt([lathe, lathe, lathe, lathe, drill, drill, drill], 700)
 }
-
-fn figures(cycle: Cycle) -> (Int, List<Int>, Int) { (cycle.time, cycle.waits, cycle.idle) }
 
 test "a plan's waits and idle time grow with its time, and the plan stays as it was" {
   cycle = plan([drill, lathe])
-  expect figures(cycle.at_beat(700)) == (700, [400, 100], 495)
-  expect figures(cycle) == (600, [300, 0], 395)
+  expect figures(cycle.at_beat(700)) == Figures(700, [400, 100], 495)
+  expect figures(cycle) == Figures(600, [300, 0], 395)
   expect cycle.at_beat(600) == cycle
 }
 
 test "one group's cycle can be given a beat that's shorter than the staffing's pace" {
   drills = lathes_and_drills().groups[1].cycle
-  expect figures(drills) == (300, [0; 3], 10)
-  expect figures(drills.at_beat(400)) == (400, [100; 3], 110)
+  expect figures(drills) == Figures(300, [0; 3], 10)
+  expect figures(drills.at_beat(400)) == Figures(400, [100; 3], 110)
 }
 
 test "a plan can be brought back from a longer beat" {
@@ -36,16 +27,16 @@ test "a plan can be brought back from a longer beat" {
 }
 
 test "a beat may be as long as the largest Int" {
-  expect figures(plan([lathe]).at_beat(most)) == (most, [most - 600], most - 100)
+  expect figures(plan([lathe]).at_beat(most)) == Figures(most, [most - 600], most - 100)
 }
 
 test "a plan of no machines is the same at any beat" {
-  expect figures(plan([]).at_beat(each(0, 600, most))) == (0, [], 0)
+  expect figures(plan([]).at_beat(each(0, 600, most))) == Figures(0, [], 0)
 }
 
 test "a plan of machines that take no time still has rounds" {
-  cycle = plan([Times { load: 0, unload: 0, run: 0, walk: 0 }])
-  expect figures(cycle.at_beat(600)) == (600, [600], 600)
+  cycle = plan([instant])
+  expect figures(cycle.at_beat(600)) == Figures(600, [600], 600)
   expect cycle.at_beat(600).at_beat(0) == cycle
 }
 
@@ -61,20 +52,9 @@ test "a beat fails if a machine would still be running, though the tender has ti
 
 test "a beat fails if the tender couldn't get round, though every machine has time to spare" {
   cycle = with_crew([lathe; 12], 2).groups[0].cycle
-  expect figures(cycle) == (800, [200; 6], 0)
+  expect figures(cycle) == Figures(800, [200; 6], 0)
   expect cycle.at_beat(799) fails BeatTooShort { shortest: 800 }
   expect cycle.at_beat(900).at_beat(799) fails BeatTooShort { shortest: 800 }
-}
-
-// A staffing's tenders and pace, and each group's first place, time, waits and idle time.
-fn summary(staffing: Staffing) -> (Int, Int, List<(Int, Int, List<Int>, Int)>) {
-  (
-    staffing.tender_count(),
-    staffing.pace,
-    staffing.groups.map(group => {
-      (group.first, group.cycle.time, group.cycle.waits, group.cycle.idle)
-    }),
-  )
 }
 
 test "every group is put to the beat, and the staffing stays as it was" {

@@ -2,9 +2,7 @@
 import io
 import system { FakeDisk }
 import tending { Staffing, Times }
-
-const lathe = Times { load: 60, unload: 40, run: 500, walk: 20 }
-const drill = Times { load: 30, unload: 20, run: 250, walk: 35 }
+import ./helpers { Figures, drill, figures, lathe, plan }
 
 data NoRouting { machine: Text }
 
@@ -14,9 +12,7 @@ fn plan_by_name(names: [Str]) -> tending.Cycle {
 }
 
 test "a lookup can read a table of the caller's" {
-  cycle = plan_by_name(["drill", "lathe"])
-  expect cycle.machine_count() == 2
-  expect cycle.time == 600 and cycle.waits == [300, 0] and cycle.idle == 395
+  expect figures(plan_by_name(["drill", "lathe"])) == Figures(600, [300, 0], 395)
 }
 
 test "a name that's listed twice is two machines" {
@@ -60,10 +56,7 @@ test "no machine is looked up after a failure" with Routing = OnlyLathes {} {
 
 test "an empty list gets an empty plan, with no lookup" with Routing = OnlyLathes {} {
   cycle = tending.plan(List<Int>(), machine => Routing.times(machine))
-  expect cycle.machine_count() == 0
-    and cycle.time == 0
-    and cycle.waits.is_empty()
-    and cycle.idle == 0
+  expect figures(cycle) == Figures(0, [], 0)
   expect Routing.times never called
 }
 
@@ -96,7 +89,7 @@ test "a lookup can read files, and a missing one fails the plan"
 
 test "a million machines can make one group" {
   machine = Times { load: 1, unload: 1, run: 2_999_999, walk: 1 }
-  cycle = tending.plan(List.filled(1_000_001, machine), times => times)
+  cycle = plan(List.filled(1_000_001, machine))
   expect cycle.machine_count() == 1_000_000 and cycle.time == 3_000_001 and cycle.idle == 0
 }
 

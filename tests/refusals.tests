@@ -2,8 +2,7 @@
 import sim
 import tasks
 import tending { CycleTooLong, Tenths, Times }
-
-const lathe = Times { load: 60, unload: 40, run: 500, walk: 20 }
+import ./helpers { Figures, figures, lathe, longest, most, plan, to_takt, with_crew }
 
 type Field = load | unload | run | walk
 
@@ -26,25 +25,19 @@ test "building a Times from a negative number panics" {
 
 test "any time from 0 to the largest Int makes a Times" {
   field = each(Field.all)
-  time = each(0, Int.max_value())
+  time = each(0, most)
   expect tasks.isolated(() => lathe_with(field, time)) succeeds
 }
 
 test "Tenths.of returns none for a negative number, and keeps any other" {
   expect Tenths.of(each(-1, Int.min_value())) is none
 
-  time = each(0, 1, Int.max_value())
+  time = each(0, 1, most)
   expect Tenths.of(time) == time
 }
 
-// Its service and run come to the largest Int exactly.
-const longest = Times { load: 1, unload: 1, run: Int.max_value() - 2, walk: 0 }
-
 test "a cycle of the largest Int is planned exactly" {
-  cycle = tending.plan([lathe, longest], times => times)
-  expect cycle.time == Int.max_value()
-  expect cycle.waits == [Int.max_value() - 600, 0]
-  expect cycle.idle == Int.max_value() - 122
+  expect figures(plan([lathe, longest])) == Figures(most, [most - 600, 0], most - 122)
 }
 
 test "a cycle of one tenth more fails, and isn't cut down to a smaller group" {
@@ -54,8 +47,8 @@ test "a cycle of one tenth more fails, and isn't cut down to a smaller group" {
     Times { ..longest, run: longest.run + 1 },
   )
 
-  expect tending.plan([too_long], times => times) fails CycleTooLong {}
-  expect tending.plan([lathe, too_long], times => times) fails CycleTooLong {}
+  expect plan([too_long]) fails CycleTooLong {}
+  expect plan([lathe, too_long]) fails CycleTooLong {}
 }
 
 data NoRouting { machine: Text }
@@ -89,9 +82,7 @@ test "a negative takt panics, even with no machines" {
   takt = each(-1, Int.min_value())
 
   sim.allow_panics(1)
-  expect tasks.isolated(
-    () => tending.staff_to_takt(machines, takt, times => times)
-  ) fails tasks.StopReport { reason: :panic, .. }
+  expect tasks.isolated(() => to_takt(machines, takt)) fails tasks.StopReport { reason: :panic, .. }
 }
 
 test "a negative crew panics, even with no machines" {
@@ -99,20 +90,21 @@ test "a negative crew panics, even with no machines" {
   crew = each(-1, Int.min_value())
 
   sim.allow_panics(1)
-  expect tasks.isolated(
-    () => tending.staff_with_crew(machines, crew, times => times)
-  ) fails tasks.StopReport { reason: :panic, .. }
+  expect tasks.isolated(() => with_crew(machines, crew)) fails tasks.StopReport {
+    reason: :panic,
+    ..,
+  }
 }
 
 test "Crew.of returns none for a negative number, and keeps any other" {
   expect tending.Crew.of(each(-1, Int.min_value())) is none
 
-  crew = each(0, 1, Int.max_value())
+  crew = each(0, 1, most)
   expect tending.Crew.of(crew) == crew
 }
 
 test "a negative beat panics for a plan, even of no machines" {
-  cycle = tending.plan(List.filled(each(0, 1), lathe), times => times)
+  cycle = plan(List.filled(each(0, 1), lathe))
   beat = each(-1, Int.min_value())
 
   sim.allow_panics(1)
@@ -120,7 +112,7 @@ test "a negative beat panics for a plan, even of no machines" {
 }
 
 test "a negative beat panics for a staffing, even of no machines" {
-  staffing = tending.staff_with_crew(List.filled(each(0, 1), lathe), 1, times => times)
+  staffing = with_crew(List.filled(each(0, 1), lathe), 1)
   beat = each(-1, Int.min_value())
 
   sim.allow_panics(1)

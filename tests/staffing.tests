@@ -1,30 +1,6 @@
 // Staffing a whole line, as a planner meets it.
-import tending { CycleTooLong, NoCrew, Staffing, TaktTooShort, Times }
-
-const lathe = Times { load: 60, unload: 40, run: 500, walk: 20 }
-const drill = Times { load: 30, unload: 20, run: 250, walk: 35 }
-const most = Int.max_value()
-
-fn lathes(walks: [Int]) -> List<Times> { walks.map(walk => Times { ..lathe, walk }) }
-
-fn to_takt(machines: [Times], takt: Int) -> Staffing {
-  tending.staff_to_takt(machines, takt, times => times)
-}
-
-fn with_crew(machines: [Times], crew: Int) -> Staffing {
-  tending.staff_with_crew(machines, crew, times => times)
-}
-
-// A staffing's tenders and pace, and each group's first place, time, waits and idle time.
-fn summary(staffing: Staffing) -> (Int, Int, List<(Int, Int, List<Int>, Int)>) {
-  (
-    staffing.tender_count(),
-    staffing.pace,
-    staffing.groups.map(group => {
-      (group.first, group.cycle.time, group.cycle.waits, group.cycle.idle)
-    }),
-  )
-}
+import tending { CycleTooLong, NoCrew, TaktTooShort, Times }
+import ./helpers { drill, huge, instant, lathe, lathes, longest, most, summary, to_takt, with_crew }
 
 test "a crew shares the line so as to keep the shortest pace" {
   // Eight lathes and one would have a pace of 980.
@@ -47,7 +23,6 @@ test "huge walks only fail a crew that has to walk them" {
 }
 
 test "a pace may be as long as the largest Int, and no longer" {
-  longest = Times { load: 1, unload: 1, run: most - 2, walk: 0 }
   expect summary(with_crew([longest], 1)) == (1, most, [(0, most, [0], most - 2)])
   expect with_crew([lathe, Times { ..longest, load: 2 }], 2) fails CycleTooLong {}
 
@@ -57,7 +32,6 @@ test "a pace may be as long as the largest Int, and no longer" {
 }
 
 test "machines that take no time still need a tender" {
-  instant = Times { load: 0, unload: 0, run: 0, walk: 0 }
   expect summary(with_crew([instant; 3], 2)) == (1, 0, [(0, 0, [0; 3], 0)])
 }
 
@@ -109,7 +83,6 @@ test "huge walks don't fail a takt, and a huge machine is just too slow for it" 
   expect summary(to_takt(lathes([most, most]), most))
     == (2, 600, [(0, 600, [0], 500), (1, 600, [0], 500)])
 
-  huge = Times { load: most, unload: most, run: most, walk: most }
   expect to_takt([lathe, huge], most) fails TaktTooShort { places: [1] }
 }
 
