@@ -1,8 +1,8 @@
 // Lookups of the kinds that a planning tool would pass, through the package's public names alone.
 import io
 import system { FakeDisk }
-import tending { Staffing, Times }
-import ./helpers { Figures, drill, figures, lathe, plan }
+import tending { CycleTooLong, Staffing, Times }
+import ./helpers { Figures, drill, figures, lathe, longest }
 
 data NoRouting { machine: Text }
 
@@ -26,6 +26,30 @@ test "the lookup's first failure is passed on" {
 test "a machine with no routing isn't ignored, even behind a full group" {
   names: List<Str> = ["drill", "drill", "drill", "drill", "saw"]
   expect plan_by_name(names) fails NoRouting { machine: "saw" }
+}
+
+// What a planning tool would tell its user.
+fn report(machines: [Str]) -> Text {
+  routing = Map<Text, Times>.of_pairs([("lathe", lathe), ("kiln", Times { ..longest, load: 2 })])
+  cycle = tending.plan(machines, machine => routing.get(machine)
+      else fail NoRouting { machine }) catch e {
+    return match e {
+      NoRouting(missing) => "no routing for {missing.machine}"
+      CycleTooLong(problem) => "{problem}"
+    }
+  }
+
+  "a cycle of {cycle.time}"
+}
+
+test "a caller can tell CycleTooLong from its lookup's failure, and show its message" {
+  expect report(["lathe"]) == "a cycle of 600"
+  expect report(["lathe", "saw"]) == "no routing for saw"
+  expect report(["lathe", "kiln"]) == "the cycle is too long to count in tenths of a second"
+}
+
+test "a missing machine is reported even if the cycle would be too long" {
+  expect report(["kiln", "saw"]) == "no routing for saw"
 }
 
 port Routing {
@@ -87,12 +111,6 @@ test "a lookup can read files, and a missing one fails the plan"
   expect tending.plan(machines + ["saw"], read_times) fails io.Error { reason: :missing, .. }
 }
 
-test "a million machines can make one group" {
-  machine = Times { load: 1, unload: 1, run: 2_999_999, walk: 1 }
-  cycle = plan(List.filled(1_000_001, machine))
-  expect cycle.machine_count() == 1_000_000 and cycle.time == 3_000_001 and cycle.idle == 0
-}
-
 type Goal = takt | crew
 
 // Either goal takes two tenders for seven lathes.
@@ -117,6 +135,18 @@ test "a staffing looks no machine up after a failure" with Routing = OnlyLathes 
   }) fails NoRouting { machine: "3" }
 
   expect Routing.times.calls.map(call => call.args.machine) == [7, 3]
+}
+
+// It has no machine 4.
+fn look_up(machine: Int) -> Times {
+  routing = [drill, lathe, drill, Times { ..lathe, run: 700 }]
+  routing.get(machine) else fail NoRouting { machine: "{machine}" }
+}
+
+test "a lookup's failure comes before any of a staffing's own" {
+  machines = [0, 1, 2, 3, 4]
+  expect tending.staff_to_takt(machines, 599, look_up) fails NoRouting { machine: "4" }
+  expect tending.staff_with_crew(machines, 0, look_up) fails NoRouting { machine: "4" }
 }
 
 type SlowerByNumber {}

@@ -68,9 +68,8 @@ test "a group's cycle isn't stretched to another group's" {
   expect with_crew(machines, 1).pace == 735
 }
 
-const mixed = [drill, lathe, drill, Times { ..lathe, run: 700 }]
-
 test "a takt that's too short lists every machine that can't meet it" {
+  mixed = [drill, lathe, drill, Times { ..lathe, run: 700 }]
   expect to_takt(mixed, 599) fails TaktTooShort { places: [1, 3] }
   expect to_takt(mixed, 600) fails TaktTooShort { places: [3] }
   expect summary(to_takt(mixed, 800)) == (1, 800, [(0, 800, [500, 200, 500, 0], 390)])
@@ -93,14 +92,4 @@ test "no machines meet any takt" {
 test "starting a ring elsewhere can save a tender" {
   expect to_takt(lathes([500, 20, 500, 20]), 600).tender_count() == 3
   expect to_takt(lathes([20, 500, 20, 500]), 600).tender_count() == 2
-}
-
-data NoRouting { machine: Int }
-
-fn look_up(machine: Int) -> Times { mixed.get(machine) else fail NoRouting { machine } }
-
-test "a lookup's failure comes before any other" {
-  machines = [0, 1, 2, 3, 4]
-  expect tending.staff_to_takt(machines, 599, look_up) fails NoRouting { machine: 4 }
-  expect tending.staff_with_crew(machines, 0, look_up) fails NoRouting { machine: 4 }
 }

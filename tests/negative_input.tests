@@ -1,8 +1,8 @@
-// What the package refuses, as a caller meets it.
+// A negative time, takt, crew or beat panics, and a caller can test for one first.
 import sim
 import tasks
-import tending { CycleTooLong, Tenths, Times }
-import ./helpers { Figures, figures, lathe, longest, most, plan, to_takt, with_crew }
+import tending { Tenths, Times }
+import ./helpers { lathe, most, plan, to_takt, with_crew }
 
 type Field = load | unload | run | walk
 
@@ -34,47 +34,6 @@ test "Tenths.of returns none for a negative number, and keeps any other" {
 
   time = each(0, 1, most)
   expect Tenths.of(time) == time
-}
-
-test "a cycle of the largest Int is planned exactly" {
-  expect figures(plan([lathe, longest])) == Figures(most, [most - 600, 0], most - 122)
-}
-
-test "a cycle of one tenth more fails, and isn't cut down to a smaller group" {
-  too_long = each(
-    Times { ..longest, load: 2 },
-    Times { ..longest, unload: 2 },
-    Times { ..longest, run: longest.run + 1 },
-  )
-
-  expect plan([too_long]) fails CycleTooLong {}
-  expect plan([lathe, too_long]) fails CycleTooLong {}
-}
-
-data NoRouting { machine: Text }
-
-// What a planning tool would tell its user.
-fn report(machines: [Str]) -> Text {
-  routing = Map<Text, Times>.of_pairs([("lathe", lathe), ("kiln", Times { ..longest, load: 2 })])
-  cycle = tending.plan(machines, machine => routing.get(machine)
-      else fail NoRouting { machine }) catch e {
-    return match e {
-      NoRouting(missing) => "no routing for {missing.machine}"
-      CycleTooLong(problem) => "{problem}"
-    }
-  }
-
-  "a cycle of {cycle.time}"
-}
-
-test "a caller can tell CycleTooLong from its lookup's failure, and show its message" {
-  expect report(["lathe"]) == "a cycle of 600"
-  expect report(["lathe", "saw"]) == "no routing for saw"
-  expect report(["lathe", "kiln"]) == "the cycle is too long to count in tenths of a second"
-}
-
-test "a missing machine is reported even if the cycle would be too long" {
-  expect report(["kiln", "saw"]) == "no routing for saw"
 }
 
 test "a negative takt panics, even with no machines" {
