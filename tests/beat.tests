@@ -76,6 +76,12 @@ test "tenders who set the pace are free for the rest of a longer beat" {
     == (2, 900, [(0, 900, [300; 6], 100), (6, 900, [300; 6], 100)])
 }
 
+test "a staffing keeps its tenders, though fewer could keep the beat" {
+  expect to_takt([lathe; 9], 1080).tender_count() == 1
+  expect summary(with_crew([lathe; 9], 3).at_beat(1080))
+    == (3, 1080, [(0, 1080, [480; 4], 560), (4, 1080, [480; 4], 560), (8, 1080, [480], 980)])
+}
+
 test "a staffing can be given another beat, and so can one of its groups" {
   staffing = lathes_and_drills()
   stretched = staffing.at_beat(each(900, 600, most))

@@ -1,8 +1,8 @@
 // Lookups of the kinds that a planning tool would pass, through the package's public names alone.
 import io
 import system { FakeDisk }
-import tending { CycleTooLong, Staffing, Times }
-import ./helpers { Figures, drill, figures, lathe, longest }
+import tending { CycleTooLong, Staffing, TaktTooShort, Times }
+import ./helpers { Figures, drill, figures, lathe, longest, to_takt }
 
 data NoRouting { machine: Text }
 
@@ -84,6 +84,19 @@ test "an empty list gets an empty plan, with no lookup" with Routing = OnlyLathe
   expect Routing.times never called
 }
 
+port Catalog {
+  times(name: Str) readonly -> Times
+}
+
+test "if the routing data change during a call, the plan mixes old times with new" {
+  slower = Times { ..lathe, run: 900 }
+  for times in [lathe, lathe, slower, slower] { Catalog.times.answer_next(times) }
+
+  names: List<Str> = ["lathe", "lathe", "lathe", "lathe"]
+  cycle = tending.plan(names, name => Catalog.times(name))
+  expect figures(cycle) == Figures(1000, [400, 400, 0, 0], 520)
+}
+
 data Station { name: Text, feed_rate: F64, times: Times }
 
 test "a machine can be a record of the caller's" {
@@ -160,4 +173,23 @@ test "a staffing is for the times that a port gave" with Routing = SlowerByNumbe
   machines = [7, 3, 9, 1, 8, 2, 5]
   expect staff(goal, machines, machine => Routing.times(machine))
     == staff(goal, machines, machine => SlowerByNumber {}.times(machine))
+}
+
+// A machine is its run time here, and the lookup first staffs it alone, to a takt of its own.
+fn staff_alone(run: Int) -> Times {
+  times = Times { ..lathe, run }
+  _ = to_takt([times], 700)
+  times
+}
+
+test "a lookup's own TaktTooShort is passed on, with the places of its inner list" {
+  expect tending.staff_to_takt([500, 500, 800], 900, staff_alone) fails TaktTooShort { places: [0] }
+}
+
+data TooSlowAlone { run: Int }
+
+test "a lookup that staffs a cell itself can fail with a type of its own" {
+  expect tending.staff_to_takt([500, 500, 800], 900, run => {
+    staff_alone(run) catch _ { fail TooSlowAlone { run } }
+  }) fails TooSlowAlone { run: 800 }
 }

@@ -4,6 +4,11 @@ import tasks
 import tending { Tenths, Times }
 import ./helpers { lathe, most, plan, to_takt, with_crew }
 
+fn expect_panic<T: Owned + Copy, E: Owned + Copy>(call: fn() -> T fails E) {
+  sim.allow_panics(1)
+  expect tasks.isolated(() => call()) fails tasks.StopReport { reason: :panic, .. }
+}
+
 type Field = load | unload | run | walk
 
 fn lathe_with(field: Field, time: Int) -> Times {
@@ -18,9 +23,7 @@ fn lathe_with(field: Field, time: Int) -> Times {
 test "building a Times from a negative number panics" {
   field = each(Field.all)
   time = each(-1, Int.min_value())
-
-  sim.allow_panics(1)
-  expect tasks.isolated(() => lathe_with(field, time)) fails tasks.StopReport { reason: :panic, .. }
+  expect_panic(() => lathe_with(field, time))
 }
 
 test "any time from 0 to the largest Int makes a Times" {
@@ -39,20 +42,23 @@ test "Tenths.of returns none for a negative number, and keeps any other" {
 test "a negative takt panics, even with no machines" {
   machines = List.filled(each(0, 1), lathe)
   takt = each(-1, Int.min_value())
-
-  sim.allow_panics(1)
-  expect tasks.isolated(() => to_takt(machines, takt)) fails tasks.StopReport { reason: :panic, .. }
+  expect_panic(() => to_takt(machines, takt))
 }
 
 test "a negative crew panics, even with no machines" {
   machines = List.filled(each(0, 1), lathe)
   crew = each(-1, Int.min_value())
+  expect_panic(() => with_crew(machines, crew))
+}
 
-  sim.allow_panics(1)
-  expect tasks.isolated(() => with_crew(machines, crew)) fails tasks.StopReport {
-    reason: :panic,
-    ..,
-  }
+data NoRouting {}
+
+fn find_nothing(_machine: Int) -> Times { fail NoRouting {} }
+
+test "a negative takt or crew panics before a lookup can fail" {
+  negative = each(-1, Int.min_value())
+  expect_panic(() => tending.staff_to_takt([7], negative, find_nothing))
+  expect_panic(() => tending.staff_with_crew([7], negative, find_nothing))
 }
 
 test "Crew.of returns none for a negative number, and keeps any other" {
@@ -65,15 +71,11 @@ test "Crew.of returns none for a negative number, and keeps any other" {
 test "a negative beat panics for a plan, even of no machines" {
   cycle = plan(List.filled(each(0, 1), lathe))
   beat = each(-1, Int.min_value())
-
-  sim.allow_panics(1)
-  expect tasks.isolated(() => cycle.at_beat(beat)) fails tasks.StopReport { reason: :panic, .. }
+  expect_panic(() => cycle.at_beat(beat))
 }
 
 test "a negative beat panics for a staffing, even of no machines" {
   staffing = with_crew(List.filled(each(0, 1), lathe), 1)
   beat = each(-1, Int.min_value())
-
-  sim.allow_panics(1)
-  expect tasks.isolated(() => staffing.at_beat(beat)) fails tasks.StopReport { reason: :panic, .. }
+  expect_panic(() => staffing.at_beat(beat))
 }

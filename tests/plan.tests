@@ -73,6 +73,11 @@ test "in a line, the tender retraces its steps" {
     == Figures(600, [0, 0, 0, 0], 80)
 }
 
+test "where a ring's list starts can change the plan" {
+  expect figures(plan(lathes([900, 20]))) == Figures(600, [0], 500)
+  expect figures(plan(lathes([20, 900]))) == Figures(600, [0, 0], 360)
+}
+
 test "the tender goes onward past a machine outside the group, if that's shorter" {
   expect figures(plan([Times { ..lathe, run: 520 }; 6])) == Figures(620, [0, 0, 0, 0, 0], 0)
 }

@@ -1,6 +1,9 @@
 // Staffing a whole line, as a planner meets it.
 import tending { CycleTooLong, NoCrew, TaktTooShort, Times }
-import ./helpers { drill, huge, instant, lathe, lathes, longest, most, summary, to_takt, with_crew }
+import ./helpers {
+  Figures, drill, figures, huge, instant, lathe, lathes, longest, most, plan, summary, to_takt,
+  with_crew,
+}
 
 test "a crew shares the line so as to keep the shortest pace" {
   // Eight lathes and one would have a pace of 980.
@@ -14,6 +17,12 @@ test "a tender may set the pace, and then every machine waits" {
 test "tenders who wouldn't shorten the pace are left out, and the first groups are the largest" {
   expect summary(with_crew([lathe; 9], each(3, 50, most)))
     == (3, 600, [(0, 600, [0; 4], 80), (4, 600, [0; 4], 80), (8, 600, [0], 500)])
+}
+
+test "one slow machine can leave most of a crew unused, while the others wait" {
+  machines = [Times { ..lathe, run: 35_900 }] + List.filled(8, lathe)
+  expect summary(with_crew(machines, 9))
+    == (1, 36_000, [(0, 36_000, [0] + List.filled(8, 35_400), 34_920)])
 }
 
 test "huge walks only fail a crew that has to walk them" {
@@ -54,6 +63,18 @@ test "a takt gets the fewest tenders that meet it, and their cycles aren't stret
 test "a takt gets the same staffing as the smallest crew that meets it" {
   (takt, crew) = each((1080, 1), (1079, 2), (600, 3))
   expect to_takt([lathe; 9], takt) == with_crew([lathe; 9], crew)
+}
+
+test "a first group's cycle equals the plan for the same machines" {
+  cycle = to_takt([lathe; 9], 600).groups[0].cycle
+  expect cycle == plan([lathe; 9])
+  expect figures(cycle) == Figures(600, [0; 4], 80)
+}
+
+test "the last machine's walk is trusted, even if it's 0" {
+  expect summary(to_takt(lathes([20, 20, 20, 20, 0]), 600)) == (1, 600, [(0, 600, [0; 5], 20)])
+  expect summary(to_takt(lathes([20, 20, 20, 20, 80]), 600))
+    == (2, 600, [(0, 600, [0; 4], 80), (4, 600, [0], 500)])
 }
 
 test "a later group's way back can be onward, past the machines before it" {
