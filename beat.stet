@@ -63,38 +63,3 @@ fn Cycle.shortest_beat(self) -> Tenths {
   shortest_wait = @waits.min() else return 0
   @time - min(shortest_wait, @idle)
 }
-
-// The claims above are written in terms of these definitions, which call none of the code.
-
-// The beat has room for the tender's work and walking, and for each machine's service and run.
-pub spec fn keeps_beat(cycle: Cycle, beat: Int) -> Bool {
-  if cycle.waits.size == 0 { return true }
-
-  cycle.time - cycle.idle <= beat and every wait in cycle.waits { cycle.time - wait <= beat }
-}
-
-pub spec fn all_keep_beat(staffing: Staffing, beat: Int) -> Bool {
-  every group in staffing.groups { keeps_beat(group.cycle, beat) }
-}
-
-// A round takes the beat, and the tender and each of its machines are busy for as long as before.
-pub spec fn is_cycle_at_beat(cycle: Cycle, original: Cycle, beat: Int) -> Bool {
-  if original.waits.size == 0 { return cycle == original }
-
-  cycle.time == beat
-    and cycle.waits.size == original.waits.size
-    and cycle.time - cycle.idle == original.time - original.idle
-    and every at, wait in cycle.waits { cycle.time - wait == original.time - original.waits[at] }
-}
-
-// The groups are the same, each is at the beat, and so is the pace.
-pub spec fn is_staffing_at_beat(staffing: Staffing, original: Staffing, beat: Int) -> Bool {
-  if original.groups.size == 0 { return staffing == original }
-
-  staffing.pace == beat
-    and staffing.groups.size == original.groups.size
-    and every at, group in staffing.groups {
-      group.first == original.groups[at].first
-        and is_cycle_at_beat(group.cycle, original.groups[at].cycle, beat)
-    }
-}

@@ -1,5 +1,6 @@
 // Works out how many machines one robot or operator, the tender, can serve. staffing.stet splits a
 // whole line among several tenders, and beat.stet shows either answer at the line's beat.
+// definitions.stet has the terms that their claims use.
 //
 // The tender goes round a group of machines in order. At each one it unloads the finished part,
 // loads the next and walks on, while the machine runs unattended. From the last, it returns to the
@@ -7,7 +8,7 @@
 
 pub module
 
-part staffing, beat, proofs/search_lemmas
+part staffing, search, beat, definitions, proofs/search_lemmas
 
 must not panic
 
@@ -132,87 +133,4 @@ fn largest_cycle(machines: [Times]) -> Cycle fails CycleTooLong {
   group = largest_group(machines)
   time = Int.of(group.slowest) else fail CycleTooLong {}
   Cycle.of(machines[..group.size], group.busy(), time)
-}
-
-// The claims above are written in terms of these definitions, which call none of the code.
-
-// Whether the lookup has times for every machine.
-pub spec fn finds_all<Machine: Exact, E>(
-  machines: [Machine],
-  lookup: readonly fn(Machine) -> Times fails E,
-) -> Bool {
-  every machine in machines { lookup(machine) succeeds }
-}
-
-// The times that the lookup gives. A claim that said `machines.map(lookup)` would only be proved
-// for lookups that can't fail.
-pub spec fn times_of<Machine: Exact, E>(
-  machines: [Machine],
-  lookup: readonly fn(Machine) -> Times fails E,
-) -> [Times] {
-  require finds_all(machines, lookup)
-
-  machines.map(machine => lookup(machine) catch _ { never })
-}
-
-// The time from the start of a machine's service until it has finished running.
-pub spec fn turnaround(machine: Times) -> Int { machine.unload + machine.load + machine.run }
-
-// The tender's work and walking in one round of a group. The rest of the route is outside it.
-pub spec fn workload(group: [Times], outside: [Times]) -> Int {
-  last = group.last() else return 0
-  work = group.sum(machine => machine.unload + machine.load)
-  way_out = group[..group.size - 1].sum(machine => machine.walk)
-  onward = last.walk + outside.sum(machine => machine.walk)
-  work + way_out + min(way_out, onward)
-}
-
-// Whether some machine, and not the tender, sets the pace.
-pub spec fn keeps_up(group: [Times], outside: [Times]) -> Bool {
-  group.size == 0 or any machine in group { workload(group, outside) <= turnaround(machine) }
-}
-
-// The tender keeps up with this many machines, and with no larger number of them.
-pub spec fn is_largest_group(size: Int, machines: [Times]) -> Bool {
-  0 <= size <= machines.size
-    and keeps_up(machines[..size], machines[size..])
-    and every larger in size + 1..=machines.size {
-      not keeps_up(machines[..larger], machines[larger..])
-    }
-}
-
-// The cycle accounts for all of the tender's time and each machine's, and can't be any shorter.
-pub spec fn is_cycle_of(cycle: Cycle, machines: [Times]) -> Bool {
-  cycle.waits.size <= machines.size
-    and workload(machines[..cycle.waits.size], machines[cycle.waits.size..]) + cycle.idle
-      == cycle.time
-    and (every at, wait in cycle.waits { turnaround(machines[at]) + wait == cycle.time })
-    and if cycle.waits.size == 0 {
-      cycle.time == 0
-    } else {
-      any wait in cycle.waits { wait == 0 }
-    }
-}
-
-// The largest group has a machine whose turnaround is more than an Int can hold.
-pub spec fn is_too_long(machines: [Times]) -> Bool {
-  any size in 0..=machines.size {
-    is_largest_group(size, machines)
-      and any machine in machines[..size] { turnaround(machine) > Int.max_value() }
-  }
-}
-
-// The group's totals are those of its machines, which are the first of these.
-spec fn sums_up(group: Totals, machines: [Times]) -> Bool {
-  members = machines[..group.size]
-  group.service == members.sum(machine => machine.unload + machine.load)
-    and group.route == machines.sum(machine => machine.walk)
-    and (every machine in members { turnaround(machine) <= group.slowest })
-    and if members.last() is some(last) {
-      group.way_out == members[..members.size - 1].sum(machine => machine.walk)
-        and group.next_walk == last.walk
-        and any machine in members { turnaround(machine) == group.slowest }
-    } else {
-      group.way_out == 0 and group.next_walk == 0 and group.slowest == 0
-    }
 }
