@@ -27,16 +27,31 @@ pub spec fn times_of<Machine: Exact, E>(
   machines.map(machine => lookup(machine) catch _ { never })
 }
 
-// The time from the start of a machine's service until it has finished running.
+// The time from the start of a machine's service until it has finished running. The code has this
+// as `Times.own_cycle`.
 pub spec fn turnaround(machine: Times) -> Int { machine.unload + machine.load + machine.run }
 
-// The tender's work and walking in one round of a group. The rest of the route is outside it.
+// The time is the longest turnaround of these machines, or 0 if there are none.
+spec fn is_slowest(time: Int, machines: [Times]) -> Bool {
+  (every machine in machines { turnaround(machine) <= time })
+    and if machines.size == 0 {
+      time == 0
+    } else {
+      any machine in machines { turnaround(machine) == time }
+    }
+}
+
+// How long it takes to serve these machines, and to walk on from each.
+spec fn work_of(machines: [Times]) -> Int { machines.sum(machine => machine.unload + machine.load) }
+spec fn walk_of(machines: [Times]) -> Int { machines.sum(machine => machine.walk) }
+
+// The tender's work and walking in one round of a group. The rest of the route is outside it. The
+// code has this as `Round.busy`.
 pub spec fn workload(group: [Times], outside: [Times]) -> Int {
   last = group.last() else return 0
-  work = group.sum(machine => machine.unload + machine.load)
-  way_out = group[..group.size - 1].sum(machine => machine.walk)
-  onward = last.walk + outside.sum(machine => machine.walk)
-  work + way_out + min(way_out, onward)
+  way_out = walk_of(group[..group.size - 1])
+  onward = last.walk + walk_of(outside)
+  work_of(group) + way_out + min(way_out, onward)
 }
 
 // Plans.
@@ -74,21 +89,6 @@ pub spec fn is_too_long(machines: [Times]) -> Bool {
     is_largest_group(size, machines)
       and any machine in machines[..size] { turnaround(machine) > Int.max_value() }
   }
-}
-
-// The group's totals are those of its machines, which are the first of these.
-spec fn sums_up(group: Totals, machines: [Times]) -> Bool {
-  members = machines[..group.size]
-  group.service == members.sum(machine => machine.unload + machine.load)
-    and group.route == machines.sum(machine => machine.walk)
-    and (every machine in members { turnaround(machine) <= group.slowest })
-    and if members.last() is some(last) {
-      group.way_out == members[..members.size - 1].sum(machine => machine.walk)
-        and group.next_walk == last.walk
-        and any machine in members { turnaround(machine) == group.slowest }
-    } else {
-      group.way_out == 0 and group.next_walk == 0 and group.slowest == 0
-    }
 }
 
 // Staffings.
@@ -190,18 +190,6 @@ pub spec fn is_best_with_crew(staffing: Staffing, machines: [Times], crew: Int) 
     and not can_keep(machines, crew, staffing.pace - 1)
     and not can_keep(machines, staffing.groups.size - 1, staffing.pace)
     and has_largest_groups(staffing, machines)
-}
-
-spec fn work_of(machines: [Times]) -> Int { machines.sum(machine => machine.unload + machine.load) }
-spec fn walk_of(machines: [Times]) -> Int { machines.sum(machine => machine.walk) }
-
-spec fn is_slowest(time: Int, machines: [Times]) -> Bool {
-  (every machine in machines { turnaround(machine) <= time })
-    and if machines.size == 0 {
-      time == 0
-    } else {
-      any machine in machines { turnaround(machine) == time }
-    }
 }
 
 // No group could take in the machine after it.

@@ -58,6 +58,7 @@ type Line {
   machines: [Times],
   service_before: List<i128>,  // For each place in the list, and for its end.
   walk_before: List<i128>,
+  // The last of `walk_before`. Reading it from there each time makes short lines slower to staff.
   route: i128,
   slowest: i128,
 }
@@ -79,13 +80,8 @@ fn Line.new(machines: [Times]) -> Line {
     walk_before.push(walk_before[at] + machine.walk)
   }
 
-  Line {
-    machines,
-    service_before,
-    walk_before,
-    route: route_length(machines),
-    slowest: longest_own_cycle(machines),
-  }
+  route = walk_before[machines.size]
+  Line { machines, service_before, walk_before, route, slowest: longest_own_cycle(machines) }
 }
 
 // The work and walking of a tender who serves the machines from `first` up to `end`.
@@ -96,7 +92,7 @@ fn Line.busy(self, first: Size, end: Size) -> i128 {
   proof workload_from_totals(@machines, first, end)
   service = @service_before[end] - @service_before[first]
   way_out = @walk_before[end - 1] - @walk_before[first]
-  Totals { service, way_out, route: @route }.busy()
+  Round { service, way_out, route: @route }.busy()
 }
 
 // Gives each tender in turn as many machines as it can serve, at a pace that every machine can

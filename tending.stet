@@ -64,35 +64,23 @@ pub fn plan<Machine, E>(machines: [Machine], lookup: readonly fn(Machine) -> Tim
   largest_cycle(machines.map(lookup))
 }
 
-// The time from one service of a machine to the next, if it never waits.
+// The time from one service of a machine to the next, if it never waits. The definitions have this
+// too, as `turnaround`. It's written twice on purpose, so that each checks the other.
 fn Times.own_cycle(self) -> i128 { i128(@unload) + @load + @run }
 
 // What a group of machines asks of its tender. The sums are wide enough for any list of any times.
-type Totals {
-  size: Size = 0,
-  service: i128 = 0,
-  way_out: i128 = 0,      // The walk from its first machine to its last.
-  next_walk: Tenths = 0,  // This only joins the way out if another machine joins the group.
-  route: i128,            // The walk round all the machines, in the group or not.
-  slowest: i128 = 0,
-}
-
-fn Totals.add(edit self, machine: Times) {
-  @size += 1
-  @service += i128(machine.unload) + machine.load
-  @way_out += @next_walk
-  @next_walk = machine.walk
-  @slowest = max(@slowest, machine.own_cycle())
+type Round {
+  service: i128,
+  way_out: i128,  // The walk from the group's first machine to its last.
+  route: i128,    // The walk round all the machines, in the group or not.
 }
 
 // The tender retraces its steps, or walks the rest of the route if that's shorter.
-fn Totals.way_back(self) -> i128 { min(@way_out, @route - @way_out) }
+fn Round.way_back(self) -> i128 { min(@way_out, @route - @way_out) }
 
-// The tender's work and walking in one round.
-fn Totals.busy(self) -> i128 { @service + @way_out + @way_back() }
-
-// Whether the tender gets round in the time that the slowest machine takes.
-fn Totals.fits(self) -> Bool { @busy() <= @slowest }
+// The tender's work and walking. Like `own_cycle`, it's written twice on purpose: the definitions
+// have it as `workload`.
+fn Round.busy(self) -> i128 { @service + @way_out + @way_back() }
 
 // A round of these machines that takes `time`, of which the tender works and walks for `busy`.
 fn Cycle.of(members: [Times], busy: i128, time: Tenths) -> Cycle {
@@ -102,20 +90,29 @@ fn Cycle.of(members: [Times], busy: i128, time: Tenths) -> Cycle {
   Cycle { time, waits, idle: Int(time - busy) }
 }
 
-// The walk round all the machines.
-fn route_length(machines: [Times]) -> i128 { machines.sum(machine => i128(machine.walk)) }
+// A group of the list's first machines, whose tender gets round in the time that the slowest takes.
+type Fit { size: Size, busy: i128, slowest: i128 }
 
 // A group that doesn't fit may fit again once a slower machine joins, so this tries every size.
-fn largest_group(machines: [Times]) -> Totals {
+fn largest_group(machines: [Times]) -> Fit {
   claim is_largest_group(result.size, machines)
-  claim sums_up(result, machines)
+  claim result.busy == workload(machines[..result.size], machines[result.size..])
+  claim is_slowest(result.slowest, machines[..result.size])
 
-  var group = Totals { route: route_length(machines) }, largest = group
+  var round = Round { service: 0, way_out: 0, route: machines.sum(machine => i128(machine.walk)) }
+  var slowest: i128 = 0
+  var largest = Fit { size: 0, busy: 0, slowest: 0 }
   for at, machine in machines {
-    invariant group.size == at and sums_up(group, machines)
+    invariant round.service == work_of(machines[..at]) and round.way_out == walk_of(machines[..at])
+    invariant is_slowest(slowest, machines[..at])
 
-    group.add(machine)
-    if group.fits() { largest = group }
+    round.service += i128(machine.unload) + machine.load
+    slowest = max(slowest, machine.own_cycle())
+    busy = round.busy()
+    if busy <= slowest { largest = Fit { size: at + 1, busy, slowest } }
+
+    // This walk is only on the way out of a group that has the next machine too.
+    round.way_out += machine.walk
   }
 
   largest
@@ -132,5 +129,5 @@ fn largest_cycle(machines: [Times]) -> Cycle fails CycleTooLong {
 
   group = largest_group(machines)
   time = Int.of(group.slowest) else fail CycleTooLong {}
-  Cycle.of(machines[..group.size], group.busy(), time)
+  Cycle.of(machines[..group.size], group.busy, time)
 }
