@@ -6,6 +6,7 @@
 
 part of tending
 
+// This is `staff_to_takt`, once the times have been looked up.
 fn smallest_staffing(machines: [Times], takt: Tenths) -> Staffing fails TaktTooShort {
   claim if succeeds { is_staffing_of(result, machines) }
   claim if succeeds { is_best_to_takt(result, machines, takt) }
@@ -35,6 +36,7 @@ fn slower_than(machines: [Times], takt: Tenths) -> List<Size> {
   places
 }
 
+// This is `staff_with_crew`, once the times have been looked up.
 fn fastest_staffing(machines: [Times], crew: Crew) -> Staffing fails NoCrew | CycleTooLong {
   claim if succeeds { is_staffing_of(result, machines) }
   claim if succeeds { is_best_with_crew(result, machines, crew) }
@@ -73,6 +75,8 @@ fn Line.new(machines: [Times]) -> Line {
 
   var service_before: List<i128> = [0], walk_before: List<i128> = [0]
   for at, machine in machines {
+    // Each machine adds at most two Ints to a total. With a list's limit on its size, that shows
+    // that the totals can't overflow an i128.
     invariant service_before[at] <= at * 2 * Int.max_value()
       and walk_before[at] <= at * Int.max_value()
 
@@ -121,6 +125,7 @@ fn Line.split(self, pace: Tenths) -> List<Size> {
   bounds
 }
 
+// Returns the fewest tenders that can keep this pace.
 fn Line.tenders_at(self, pace: Tenths) -> Size {
   proved require @slowest <= pace
   claim can_keep(@machines, result, pace) and not can_keep(@machines, result - 1, pace)
@@ -149,14 +154,20 @@ fn Line.shortest_pace(self, crew: Crew, known_pace: Tenths) -> Tenths {
   high
 }
 
-// Its callers pass a pace that so many tenders couldn't shorten, so some group takes just that
-// long.
+// Returns the staffing with the fewest tenders that keep this pace, and with the largest first
+// groups. Its `pace` is the one that's passed, so that has to be the shortest that so many tenders
+// can keep.
 fn Line.staffing_at(self, pace: Tenths) -> Staffing {
   proved require @slowest <= pace
   claim result.pace == pace
     and tends_all(result, @machines)
     and has_largest_groups(result, @machines)
   claim not can_keep(@machines, result.groups.size - 1, pace)
+
+  // A staffing's pace has to be its longest cycle, which is the first branch, or 0 if it has no
+  // machines, which is the second. Otherwise every group has time to spare, so as many tenders
+  // could keep a shorter pace. Callers rule out that third branch, by passing what `shortest_pace`
+  // found.
   claim (any group in result.groups { group.cycle.time == pace })
     or (pace == 0 and @machines.size == 0)
     or can_keep(@machines, result.groups.size, pace - 1)
