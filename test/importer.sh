@@ -2,14 +2,9 @@
 # Uses the package from a program that has added it. Unlike tests/ and demo/, that's outside the
 # package, and can only compare or print what tending.stet lets it.
 set -e
+. test/helpers.sh
 
-package=$PWD
-folder=$(mktemp -d)
-trap 'rm -r "$folder"' EXIT
-
-cd "$folder"
-stet new . tool empty
-stet add "$package" plant/tending
+enter_new_program plant/tending
 
 cat > src/main.stet <<'END'
 import plant/tending { BeatTooShort, Cycle, CycleTooLong, NoCrew, Staffing, TaktTooShort, Times }

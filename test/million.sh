@@ -2,10 +2,9 @@
 # A built program staffs a million machines in under two seconds, by either call, and then shows
 # them at a beat in under two more.
 set -e
+. test/helpers.sh
 
-mkdir -p tmp
-folder=$(mktemp -d tmp/million.XXXXXX)
-trap 'rm -r "$folder"' EXIT
+make_folder_in_package
 
 cat > "$folder/main.stet" <<'END'
 import random

@@ -2,14 +2,9 @@
 # A program that has added the package can prove that it gets the right plan, for its own types of
 # machine and failure, and for a lookup that reads files. The package can't prove those for it.
 set -e
+. test/helpers.sh
 
-package=$PWD
-folder=$(mktemp -d)
-trap 'rm -r "$folder"' EXIT
-
-cd "$folder"
-stet new . tool empty
-stet add "$package" plant/tending
+enter_new_program plant/tending
 
 cat > src/main.stet <<'END'
 import io

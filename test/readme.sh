@@ -2,10 +2,7 @@
 # Follows README.md as a new user would. It adds the package to a new program by the name that's
 # given there, and runs each example, which has to print what README.md says.
 set -e
-
-package=$PWD
-folder=$(mktemp -d)
-trap 'rm -r "$folder"' EXIT
+. test/helpers.sh
 
 readme=$package/README.md
 name=$(sed -n 's/.*`stet add PATH\/TO\/THIS\/FOLDER \([^`]*\)`.*/\1/p' "$readme")
@@ -15,9 +12,7 @@ if [ -z "$name" ] || [ "$count" = 0 ]; then
   exit 1
 fi
 
-cd "$folder"
-stet new . tool empty
-stet add "$package" "$name"
+enter_new_program "$name"
 
 for n in $(seq "$count"); do
   awk -v n="$n" '/^```/ { inside = ($0 == "```stet" && ++seen == n); next } inside' "$readme" > src/main.stet

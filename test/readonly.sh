@@ -1,14 +1,13 @@
 #!/bin/sh
 # A program builds if its lookup reads the routing data, and doesn't if its lookup changes them.
 set -e
+. test/helpers.sh
 
-mkdir -p tmp
-folder=$(mktemp -d tmp/readonly.XXXXXX)
-trap 'rm -r "$folder"' EXIT
+make_folder_in_package
 
-# Checks a program that passes $call a lookup which begins with the given statement.
-check_lookup() {
-  cat > "$folder/main.stet" <<END
+# Prints a program that passes $call a lookup which begins with the given statement.
+program_with() {
+  cat <<END
 import io
 import tending { Times }
 import web
@@ -35,16 +34,6 @@ fn main() {
   }
 }
 END
-  stet check "$folder/main.stet" > "$folder/report" 2>&1
-}
-
-accepts() {
-  check_lookup "$1" || { echo "$call refused: $1"; cat "$folder/report"; exit 1; }
-}
-
-refuses() {
-  if check_lookup "$1"; then echo "$call accepted: $1"; exit 1; fi
-  grep -q "error: $2:" "$folder/report" || { echo "not $2: $1"; cat "$folder/report"; exit 1; }
 }
 
 for call in 'plan([1, 2]' 'staff_to_takt([1, 2], 600' 'staff_with_crew([1, 2], 1'; do
