@@ -41,9 +41,13 @@ spec fn is_slowest(time: Int, machines: [Times]) -> Bool {
     }
 }
 
-// How long it takes to serve these machines, and to walk on from each.
-spec fn work_of(machines: [Times]) -> Int { machines.sum(machine => machine.unload + machine.load) }
-spec fn walk_of(machines: [Times]) -> Int { machines.sum(machine => machine.walk) }
+// How long it takes to serve these machines, and to walk on from each. These are inline because a
+// caller's claim that writes out such a sum otherwise takes a much longer search to prove.
+inline spec fn work_of(machines: [Times]) -> Int {
+  machines.sum(machine => machine.unload + machine.load)
+}
+
+inline spec fn walk_of(machines: [Times]) -> Int { machines.sum(machine => machine.walk) }
 
 // The tender's work and walking in one round of a group. The rest of the route is outside it. The
 // code has this as `Round.busy`.
