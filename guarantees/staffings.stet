@@ -31,6 +31,9 @@ pub fn takt_does_no_harm(
     other_pace >= result.pace
   }
 
+  // Without this step, the claim about a refused takt takes a long search.
+  proof split_leaves_none_too_slow(machines, other, takt)
+
   proof workable_split_counts(machines, other, takt)
   proof workable_split_counts(machines, other, other_pace)
   staffing = tending.staff_to_takt(machines, takt, times => times)

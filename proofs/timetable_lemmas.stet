@@ -43,6 +43,15 @@ proof fn workable_split_counts(machines: [Times], bounds: List<Size>, time: Int)
   }
 }
 
+// Every machine is in one of a split's groups, so none is too slow for its pace.
+proof fn split_leaves_none_too_slow(machines: [Times], bounds: List<Size>, pace: Int) {
+  claim if tending.is_split(bounds, machines, pace) { tending.too_slow(machines, pace).size == 0 }
+
+  if tending.is_split(bounds, machines, pace) {
+    prove every at in 0..machines.size { tending.turnaround(machines[at]) <= pace }
+  }
+}
+
 // The package and the timetable agree on which beats a staffing can keep.
 proof fn same_beats(staffing: Staffing, machines: [Times]) {
   require tending.is_staffing_of(staffing, machines)
