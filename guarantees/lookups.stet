@@ -96,7 +96,8 @@ spec fn stopped_at(problem: NoRouting, machines: [Str]) -> Bool {
 
 pub fn plan_from_port(machines: [Str]) -> Cycle uses Routing {
   claim fails NoRouting(_) == missed_a_machine()
-  claim if fails NoRouting(problem) { stopped_at(problem, machines) } else { asked_about(machines) }
+  claim if fails NoRouting(problem) { stopped_at(problem, machines) }
+  claim if not fails NoRouting(_) { asked_about(machines) }
 
   // The plan is the one for the times that were given. For a staffing, that's only tested.
   claim if not fails NoRouting(_) {
@@ -115,7 +116,8 @@ pub fn plan_from_port(machines: [Str]) -> Cycle uses Routing {
 
 pub fn staff_from_port(machines: [Str], goal: Goal) -> Staffing uses Routing {
   claim fails NoRouting(_) == missed_a_machine()
-  claim if fails NoRouting(problem) { stopped_at(problem, machines) } else { asked_about(machines) }
+  claim if fails NoRouting(problem) { stopped_at(problem, machines) }
+  claim if not fails NoRouting(_) { asked_about(machines) }
 
   staff(machines, goal, machine => Routing.times(machine) else fail NoRouting { machine })
 }
