@@ -197,17 +197,19 @@ before any of the package's own failures:
 ## What's proved
 
 The proofs cover any list of machines, with any times, takt, crew and beat of 0 or more. They assume
-that memory doesn't run out, and that a tender walks as described above.
+that memory doesn't run out, and that a tender walks as described above. A plan or a staffing here
+is one that hasn't been given a beat, except where a beat is mentioned.
 
 - **The figures are real,** in a plan and in each group of a staffing, with or without a beat. The
   tender keeps to the cycle, and is free for exactly the idle time. It never reaches a running
   machine, so no wait is negative, and each machine has stood for just the wait that's reported.
-- **No shorter cycle would work** for a plan or a group that hasn't been given a beat.
-- **A plan's group is the largest that the tender keeps up with.** It has at least one machine,
-  unless the list is empty, and some machine never waits. Adding the next machine would lengthen the
-  cycle, and in any larger group every machine would wait.
+- **A plan has the largest group that the tender keeps up with,** and no shorter cycle would work
+  for it. It has at least one machine, unless the list is empty, and some machine never waits.
+  Adding the next machine would lengthen the cycle, and in any larger group every machine would
+  wait.
 - **A staffing is the best split,** by the three rules under "Staffing the whole line". Every
-  machine has exactly one tender, and the pace is the longest of the cycles.
+  machine has exactly one tender, no shorter cycle would work for any group, and the pace is the
+  longest of the cycles.
 - **A beat changes only the waits and idle time,** so that every cycle's time, and the pace, is the
   beat. With no machines, nothing changes. A second beat has the same answer or failure as if it had
   been the first, and a staffing's takt is never too short for it.
